@@ -1,0 +1,71 @@
+// A dance is one puzzle: a floor, a starting arrangement, a tune and a recorded solution.
+import ./calls { after_call }
+import ./couples { are_all_reunited }
+import ./floor { Floor }
+import ./guests { Couple, Dancer }
+
+// The clumsy guest has come, nobody is there twice, and nobody's partner is missing.
+pub fn is_proper_party(dancers: [Dancer]) -> Bool {
+  dancers.has(:clumsy)
+    and dancers.all(dancer => dancers.count(other => other == dancer) == 1)
+    and Couple.all.all(couple => dancers.has(:lead(couple)) == dancers.has(:follow(couple)))
+}
+
+pub fn can_be_called(floor: Floor, calls: [Size]) -> Bool {
+  calls.all(ring => ring < floor.rings.size)
+}
+
+pub fn after_calls(floor: Floor, dancers: [Dancer], calls: [Size]) -> List<Dancer> {
+  proved require dancers.size == floor.place_count and can_be_called(floor, calls)
+  claim result.size == dancers.size and is_permutation(result, dancers)
+
+  if calls.is_empty() { return dancers }
+  after_calls(floor, after_call(floor, dancers, calls[0]), calls[1..])
+}
+
+pub proof fn one_more_call(floor: Floor, dancers: [Dancer], calls: [Size], ring: Size) {
+  require dancers.size == floor.place_count and can_be_called(floor, calls)
+  require ring < floor.rings.size
+  require dancers.size <= Size.max_items() and calls.size < Size.max_items()
+  claim after_calls(floor, dancers, calls + [ring])
+    == after_call(floor, after_calls(floor, dancers, calls), ring)
+
+  if calls.size > 0 {
+    one_more_call(floor, after_call(floor, dancers, calls[0]), calls[1..], ring)
+    prove (calls + [ring])[1..] == calls[1..] + [ring]
+  }
+}
+
+// The tune has one bar for each call that may be made.
+pub type Dance {
+  pub readonly floor: Floor,
+  pub readonly start: List<Dancer>,
+  pub readonly bars: Size,
+  pub readonly solution: List<Size>,
+}
+  claim @start.size == @floor.place_count and is_proper_party(@start)
+  claim not are_all_reunited(@floor, @start)
+
+  // The recorded solution fits the tune, and reunites every couple.
+  claim @solution.size <= @bars and can_be_called(@floor, @solution)
+  claim are_all_reunited(@floor, after_calls(@floor, @start, @solution))
+
+// This is the only way to make a dance, and it plays the solution through first.
+pub fn Dance.checked(floor: Floor, start: [Dancer], bars: Size, solution: [Size]) -> Dance? {
+  claim if result is some(dance) {
+    dance.floor == floor
+      and dance.start == start
+      and dance.bars == bars
+      and dance.solution == solution
+  }
+
+  if start.size != floor.place_count or not is_proper_party(start) { return none }
+  if solution.size > bars or not can_be_called(floor, solution) { return none }
+  if are_all_reunited(floor, start) { return none }
+  if not are_all_reunited(floor, after_calls(floor, start, solution)) { return none }
+  Dance { floor, start, bars, solution }
+}
+
+pub fn Dance.couples(self) -> List<Couple> {
+  Couple.all.filter(couple => @start.has(:lead(couple)))
+}

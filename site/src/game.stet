@@ -1,0 +1,71 @@
+// One try at a dance. Only the calls are kept, and the dancers' places follow from them.
+import ./calls { Ruling, after_call, rule_on }
+import ./couples { are_all_reunited, are_side_by_side }
+import ./dance { Dance, after_calls, can_be_called, one_more_call }
+import ./guests { Couple, Dancer }
+
+pub type Outcome = dancing | reunited | out_of_tune
+
+pub type Game { pub readonly dance: Dance, pub readonly calls: List<Size> }
+  claim @calls.size <= @dance.bars and can_be_called(@dance.floor, @calls)
+
+pub fn Game.new(take dance: Dance) -> Game { Game { dance, calls: [] } }
+
+pub fn Game.dancers(self) -> List<Dancer> {
+  // Each place has one dancer, and each guest is in just one place.
+  claim result.size == @dance.floor.place_count and is_permutation(result, @dance.start)
+  claim every guest in @dance.start { result.count_of(guest) == 1 }
+
+  after_calls(@dance.floor, @dance.start, @calls)
+}
+
+pub fn Game.calls_left(self) -> Size { @dance.bars - @calls.size }
+
+pub fn Game.is_together(self, couple: Couple) -> Bool {
+  are_side_by_side(@dance.floor, @dancers(), couple)
+}
+
+// Reuniting everyone on the tune's last bar is a win.
+pub fn Game.outcome(self) -> Outcome {
+  claim (result == :reunited) == every couple in @dance.couples() { @is_together(couple) }
+  claim result == :reunited or (result == :dancing) == (@calls.size < @dance.bars)
+
+  if are_all_reunited(@dance.floor, @dancers()) { return :reunited }
+  if @calls_left() == 0 { :out_of_tune } else { :dancing }
+}
+
+// What calling this ring would do now, which is what the arrows show.
+pub fn Game.ruling(self, ring: Size) -> Ruling {
+  require ring < @dance.floor.rings.size
+
+  rule_on(@dance.floor, @dancers(), ring)
+}
+
+// Returns what the call did, or none if the dance is over or has no such ring.
+pub fn Game.call(edit self, ring: Size) -> Ruling? {
+  claim (result is not none) == (old @outcome() == :dancing and ring < @dance.floor.rings.size)
+  claim match result {
+    some(ruling) => ruling == (old self).ruling(ring)
+      and @calls == old @calls + [ring]
+      and @dancers() == after_call(@dance.floor, old @dancers(), ring)
+    none => identical(self, old self)
+  }
+
+  claim identical(@dance, old @dance)
+
+  if @outcome() != :dancing or ring >= @dance.floor.rings.size { return none }
+  ruling = @ruling(ring)
+  @calls.push(ring)
+  proof one_more_call(@dance.floor, @dance.start, old @calls, ring)
+  ruling
+}
+
+// Takes back the last call, and returns what that call had done.
+pub fn Game.undo(edit self) -> Ruling? {
+  claim (result is none) == (old @calls).is_empty()
+  claim @calls == (old @calls)[..max((old @calls).size - 1, 0)]
+  claim identical(@dance, old @dance)
+
+  ring = try @calls.pop()
+  @ruling(ring)
+}
