@@ -1,0 +1,62 @@
+// The village's dance floors. Each is drawn as equal circles with evenly spaced places, and its
+// rules come from that drawing: where two circles put a place on the same spot, they share it.
+import ./floor { Floor, Ring }
+import ./geometry { Circle, Point }
+
+// The radius leaves room for a dancer in each place. A ring's first place is at `first_angle`.
+pub table Venue | title: Str          | ring_size: Size | radius: F64 | first_angle: F64 {
+  yard          | "The Inn Yard"      | 6               | 125.0       | -90.0
+  barn          | "The Tithe Barn"    | 6               | 125.0       | -90.0
+  kitchen       | "The Farm Kitchen"  | 4               | 115.0       | -135.0
+  orchard       | "The Orchard"       | 8               | 165.0       | -90.0
+  green         | "The Village Green" | 6               | 125.0       | 180.0
+  hall          | "The Harvest Hall"  | 8               | 165.0       | -90.0
+}
+
+// The circles' centers, in radii. They go round in order, so that the next ring is always a
+// neighbor, even after the last.
+fn Venue.centers(self) -> List<(F64, F64)> {
+  hexagon = F64(0.75).sqrt()
+  square = F64(0.5).sqrt()
+  match self {
+    :yard => [(-hexagon, 0.0), (hexagon, 0.0)]
+    :barn => [(-hexagon, -0.5), (hexagon, -0.5), (0.0, 1.0)]
+    :orchard => [(-square, 0.0), (square, 0.0)]
+    :green => [(-1.5, 0.0), (0.0, -hexagon), (1.5, 0.0), (0.0, hexagon)]
+    :kitchen | :hall => [(-square, -square), (square, -square), (square, square), (-square, square)]
+  }
+}
+
+// The angle of a ring's place number `at`. A fraction is on the way between two places.
+pub fn Venue.angle(self, at: F64) -> F64 { @first_angle + at * 360.0 / F64(@ring_size) }
+
+// There's a circle for each of the floor's rings, and a spot for each of its places.
+pub data Plan { venue: Venue, floor: Floor, circles: List<Circle>, spots: List<Point> }
+
+// Places are numbered in the order that they're met, going round each ring in turn.
+pub fn Venue.plan(self) -> Plan {
+  circles = @centers()
+    .map(((x, y)) => Circle { center: Point { x: x * @radius, y: y * @radius }, radius: @radius })
+
+  var spots = List<Point>(), rings = List<Ring>()
+  for circle in circles {
+    var places = List<Size>()
+    for at in 0..@ring_size {
+      places.push(place_at(edit spots, circle.at(@angle(F64(at)))))
+    }
+
+    rings.push(Ring { places })
+  }
+
+  Plan { venue: self, floor: Floor { place_count: spots.size, rings }, circles, spots }
+}
+
+// Finds the place on this spot, or adds one.
+fn place_at(edit spots: List<Point>, spot: Point) -> Size {
+  if spots.find_where(other => other.distance_to(spot) < 1.0) is some(place) { return place }
+  spots.push(spot)
+  spots.size - 1
+}
+
+// Rings are called by letter, from A.
+pub fn ring_name(ring: Size) -> Text { "{Char(u8('A' + ring))}" }
