@@ -12,3 +12,19 @@ pub table Couple | lead_name: Str | follow_name: Str {
 
 // Villagers have no partner, and only fill the rings. They're numbered to tell them apart.
 pub type Dancer = clumsy | lead(Couple) | follow(Couple) | villager(Int)
+
+pub fn Dancer.name(self) -> Text {
+  match self {
+    :clumsy => "Barnaby"
+    :lead(couple) => couple.lead_name
+    :follow(couple) => couple.follow_name
+    :villager(number) => "Villager {number}"
+  }
+}
+
+pub fn Dancer.couple(self) -> Couple? {
+  match self {
+    :lead(couple) | :follow(couple) => couple
+    :clumsy | :villager(_) => none
+  }
+}

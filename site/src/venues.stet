@@ -58,5 +58,21 @@ fn place_at(edit spots: List<Point>, spot: Point) -> Size {
   spots.size - 1
 }
 
+// The part of the plane that has the circles, and the dancers who stand on them.
+pub fn Plan.view_box(self) -> Text {
+  reach = @venue.radius + 58.0
+  var low = Point {}, high = Point {}
+  for circle in @circles {
+    low = Point { x: min(low.x, circle.center.x - reach), y: min(low.y, circle.center.y - reach) }
+    high = Point {
+      x: max(high.x, circle.center.x + reach),
+      y: max(high.y, circle.center.y + reach),
+    }
+  }
+
+  size = Point { x: high.x - low.x, y: high.y - low.y }
+  "{low.svg()} {size.svg()}"
+}
+
 // Rings are called by letter, from A.
 pub fn ring_name(ring: Size) -> Text { "{Char(u8('A' + ring))}" }
