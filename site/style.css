@@ -27,4 +27,4 @@
 .masthead h1 { margin: 0 auto 0 0; font-size: 1.7rem; font-style: italic; white-space: nowrap }
 
 main { display: grid; min-height: 0 }
-.stage { min-height: 0 }
+.stage { display: grid; grid-template-rows: minmax(0, 1fr) auto; min-height: 0 }

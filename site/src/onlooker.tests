@@ -1,4 +1,5 @@
 // Helpers that read the picture back, as someone who's looking at it would.
+import math { tau }
 import test_tabs { BrowserTab, css }
 import ./geometry { Point }
 import ./guests { Couple }
@@ -31,4 +32,21 @@ pub fn standing(tab: BrowserTab, venue: Venue) -> Text {
   }
 
   places.join(" ")
+}
+
+// Which way a ring's arrowheads point, going by where each is drawn and how it's rotated.
+pub fn arrows(tab: BrowserTab, ring: Str) -> Text {
+  track = css(".ring-{ring} .track")
+  center_x = numbers_in(tab.attribute(track, "cx") else "")[0]
+  center_y = numbers_in(tab.attribute(track, "cy") else "")[0]
+  var ways = Set<Text>()
+  for nth in 1..=tab.count(css(".ring-{ring} .arrow")) {
+    arrow = css(".ring-{ring} .arrow:nth-of-type({nth})")
+    [x, y, heading] = numbers_in(tab.attribute(arrow, "transform") else "") else panic("no arrow")
+    radians = heading * tau / 360.0
+    is_clockwise = (x - center_x) * radians.sin() > (y - center_y) * radians.cos()
+    ways.add(if is_clockwise { "clockwise" } else { "anticlockwise" })
+  }
+
+  ways.keys().join(" and ")
 }

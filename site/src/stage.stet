@@ -1,20 +1,31 @@
 // The dance floor, with its rings and its dancers.
+import ./arrows { CallButton, RingArrows }
 import ./evening
 import ./figures { Figure }
 import ./geometry { Point }
 import ./guests { Dancer }
+import ./words
 
 pub view Stage() {
   plan = evening.plan
 
   <svg class="floor" viewBox={plan.view_box()} role="group" aria-label="The dance floor">
-    for ring, circle in plan.circles key ring {
-      <circle class="ring" cx={circle.center.x} cy={circle.center.y} r={circle.radius}/>
-    }
+    for ring in 0..plan.circles.size { <RingArrows ring={ring}/> }
     for place, dancer in evening.game.dancers() key dancer.name() {
       <Guest dancer={dancer} spot={plan.spots[place]}/>
     }
+    for ring in 0..plan.circles.size { <CallButton ring={ring}/> }
   </svg>
+}
+
+pub view Caption() {
+  <p class="caption">
+    if evening.preview is some(ruling) {
+      <span class.stumbles={ruling.pulled is not none}>{words.describe_ruling(ruling)}</span>
+    } else if evening.is_dancing {
+      <span>"Press a letter to call its ring."</span>
+    }
+  </p>
 }
 
 view Guest(dancer: Dancer, spot: Point) {

@@ -7,7 +7,7 @@ import ./geometry { Circle, Point }
 pub table Venue | title: Str          | ring_size: Size | radius: F64 | first_angle: F64 {
   yard          | "The Inn Yard"      | 6               | 125.0       | -90.0
   barn          | "The Tithe Barn"    | 6               | 125.0       | -90.0
-  kitchen       | "The Farm Kitchen"  | 4               | 115.0       | -135.0
+  kitchen       | "The Farm Kitchen"  | 4               | 135.0       | -135.0
   orchard       | "The Orchard"       | 8               | 165.0       | -90.0
   green         | "The Village Green" | 6               | 125.0       | 180.0
   hall          | "The Harvest Hall"  | 8               | 165.0       | -90.0
@@ -56,6 +56,17 @@ fn place_at(edit spots: List<Point>, spot: Point) -> Size {
   if spots.find_where(other => other.distance_to(spot) < 1.0) is some(place) { return place }
   spots.push(spot)
   spots.size - 1
+}
+
+// Where a ring's button goes. If other rings reach far into it, that's a little away from them.
+pub fn Plan.hub(self, ring: Size) -> Point {
+  outward = match @venue {
+    :yard | :barn | :green => 1.0
+    :kitchen => 1.15
+    :orchard | :hall => 1.28
+  }
+
+  Point {}.toward(@circles[ring].center, outward)
 }
 
 // The part of the plane that has the circles, and the dancers who stand on them.

@@ -1,0 +1,91 @@
+// The arrows that show what each call would do, and the buttons that make the calls.
+import ./calls { Ruling }
+import ./evening
+import ./floor { Way }
+import ./geometry { Circle }
+import ./venues { ring_name }
+import ./words
+
+// A ring's part in the call that's being aimed at. When there's no such call, it's `resting`.
+type Part = resting | called | pulled | left_out
+
+fn part_in(preview: Ruling?, ring: Size) -> Part {
+  ruling = preview else return :resting
+  if ruling.called.ring == ring { return :called }
+  if ruling.pulled?.ring == ring { :pulled } else { :left_out }
+}
+
+// A ring's arrows show its own call, except while the call that's aimed at would pull it.
+fn way_shown(ring: Size) -> Way {
+  if evening.preview?.pulled is some(pulled) and pulled.ring == ring { return pulled.way }
+  evening.game.ruling(ring).called.way
+}
+
+pub view RingArrows(ring: Size) {
+  circle = evening.plan.circles.get(ring) else return
+  venue = evening.plan.venue
+  way = way_shown(ring)
+
+  <g
+    class="ring ring-{ring_name(ring)} {way.name} part-{part_in(evening.preview, ring).name}"
+    class.is-over={not evening.is_dancing}
+  >
+    <circle class="track" cx={circle.center.x} cy={circle.center.y} r={circle.radius}/>
+    if evening.is_dancing {
+      for gap in 0..venue.ring_size {
+        <Arrowhead circle={circle} angle={venue.angle(F64(gap) + 0.5)} way={way}/>
+      }
+    }
+  </g>
+}
+
+view Arrowhead(circle: Circle, angle: F64, way: Way) {
+  heading = if way == :clockwise { angle + 90.0 } else { angle - 90.0 }
+
+  <g class="arrow" transform="translate({circle.at(angle).svg()}) rotate({heading})">
+    <path d="M11 0L-8-10L-4 0L-8 10z"/>
+  </g>
+}
+
+pub view CallButton(ring: Size) {
+  if ring >= evening.plan.circles.size { return }
+
+  ruling = evening.game.ruling(ring)
+
+  // A press doesn't take the focus, or its preview would stay after the pointer had gone.
+  <g
+    class="hub hub-{ring_name(ring)} {ruling.called.way.name} part-{part_in(evening.preview, ring).name}"
+    transform="translate({evening.plan.hub(ring).svg()})"
+    role="button"
+    tabindex="0"
+    aria-label="Call {ring_name(ring)}"
+    aria-description={if evening.is_dancing { words.describe_ruling(ruling) }}
+    aria-disabled={not evening.is_dancing}
+    on.click={evening.call(ring)}
+    on.keydown.enter.prevent={if not event.repeat { evening.call(ring) }}
+    on.keydown.space.prevent={if not event.repeat { evening.call(ring) }}
+    on.mousedown.prevent={}
+    on.pointerenter={evening.aim_at(ring)}
+    on.pointerleave={evening.stop_aiming_at(ring)}
+    on.focus={evening.aim_at(ring)}
+    on.blur={evening.stop_aiming_at(ring)}
+  >
+    <circle class="reach" r="60"/>
+    <circle class="disc" r="29"/>
+    <text class="letter" y="12">{ring_name(ring)}</text>
+    if evening.is_dancing { <Forecast ruling={ruling}/> }
+  </g>
+}
+
+view Forecast(ruling: Ruling) {
+  <g class="swirl" transform="scale({if ruling.called.way == :clockwise { 1 } else { -1 }} 1)">
+    <path class="shaft" d="M-37.6 13.7A40 40 0 1 1 39.4-7"/>
+    <path class="tip" d="M39 12L28-9h23z"/>
+  </g>
+  if ruling.pulled is some(pulled) {
+    <g class="pull">
+      <rect x="-41" y="22" width="82" height="27" rx="13"/>
+      <text y="42">"pulls {ring_name(pulled.ring)}"</text>
+    </g>
+  }
+}
