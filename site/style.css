@@ -4,6 +4,7 @@
 
 :root {
   --font-heading: "Iowan Old Style", "Palatino Linotype", Palatino, Georgia, "Liberation Serif", serif;
+  --font-size: 15px;
   --radius: 10px;
   --ink: #2a1a22;
   --paper: #fbf1dc;
@@ -22,9 +23,38 @@
 .couple-drop { --dress: #7ee8e6; --emblem: #0b5c66 }
 
 
+h1, h2, h3 { font-family: var(--font-heading) }
+
 .page { background: var(--night); display: grid; grid-template-rows: auto minmax(0, 1fr); height: 100dvh; min-height: 600px }
 .masthead { display: flex; align-items: center; gap: 0.5rem; padding: 0.6rem 1.25rem; color: var(--chalk) }
 .masthead h1 { margin: 0 auto 0 0; font-size: 1.7rem; font-style: italic; white-space: nowrap }
 
-main { display: grid; min-height: 0 }
+main { display: grid; grid-template-columns: minmax(0, 1fr) 23rem; gap: 1rem; min-height: 0; padding: 0 1rem 1rem }
 .stage { display: grid; grid-template-rows: minmax(0, 1fr) auto; min-height: 0 }
+
+.dance-card {
+  display: flex;
+  flex-direction: column;
+  gap: 1rem;
+  padding: 1.3rem 1.4rem;
+  overflow-y: auto;
+  border-radius: 14px;
+  outline: 1px solid #c9b58e;
+  outline-offset: -7px;
+  background: var(--paper);
+  color: var(--ink);
+}
+:is(.tune, .couples) > h3 { display: flex; justify-content: space-between; margin: 0 0 0.4rem; font: 400 0.95rem var(--font-sans) }
+
+/* On a narrow screen, the card's parts go above and below the floor. */
+@media (max-width: 860px) {
+  .page { height: auto; min-height: 100dvh }
+  .masthead { padding: 0.4rem 0.75rem; gap: 0 }
+  .masthead h1 { font-size: 1.35rem }
+  main { display: flex; flex-direction: column; gap: 0.6rem; padding: 0.6rem 0; background: var(--paper); color: var(--ink) }
+  .dance-card { display: contents }
+  .dance-card > * { margin-inline: 0.75rem }
+  .dance-card > :is(.heading, .tune) { order: -1 }
+  .dance-card > .couples { order: 1 }
+  .stage { height: min(100vw + 3rem, 60dvh); min-height: 20rem; background: var(--night) }
+}

@@ -14,7 +14,9 @@
 
 .ring, .hub { transition: opacity 0.2s }
 .ring.part-left_out { opacity: 0.25 }
-.hub.part-left_out, .hub.part-pulled { opacity: 0.4 }
+.hub.part-left_out { opacity: 0.4 }
+.hub.part-pulled .disc { fill: var(--ink); stroke: var(--way) }
+.hub.part-pulled .letter { fill: var(--way) }
 .part-called .track, .part-pulled .track { fill-opacity: 0.16; stroke-opacity: 1; stroke-width: 6 }
 .part-pulled .track { fill-opacity: 0.08; stroke-width: 4; stroke-dasharray: 10 9 }
 .part-called .arrow path { scale: 1.5 }

@@ -51,10 +51,11 @@ pub view CallButton(ring: Size) {
   if ring >= evening.plan.circles.size { return }
 
   ruling = evening.game.ruling(ring)
+  part = part_in(evening.preview, ring)
 
   // A press doesn't take the focus, or its preview would stay after the pointer had gone.
   <g
-    class="hub hub-{ring_name(ring)} {ruling.called.way.name} part-{part_in(evening.preview, ring).name}"
+    class="hub hub-{ring_name(ring)} {way_shown(ring).name} part-{part.name}"
     transform="translate({evening.plan.hub(ring).svg()})"
     role="button"
     tabindex="0"
@@ -73,19 +74,25 @@ pub view CallButton(ring: Size) {
     <circle class="reach" r="60"/>
     <circle class="disc" r="29"/>
     <text class="letter" y="12">{ring_name(ring)}</text>
-    if evening.is_dancing { <Forecast ruling={ruling}/> }
+    if evening.is_dancing { <Swirl way={way_shown(ring)}/> }
+    if part == :pulled {
+      <Tag label="pulled"/>
+    } else if evening.is_dancing and ruling.pulled is some(pulled) {
+      <Tag label="pulls {ring_name(pulled.ring)}"/>
+    }
   </g>
 }
 
-view Forecast(ruling: Ruling) {
-  <g class="swirl" transform="scale({if ruling.called.way == :clockwise { 1 } else { -1 }} 1)">
+view Swirl(way: Way) {
+  <g class="swirl" transform="scale({if way == :clockwise { 1 } else { -1 }} 1)">
     <path class="shaft" d="M-37.6 13.7A40 40 0 1 1 39.4-7"/>
     <path class="tip" d="M39 12L28-9h23z"/>
   </g>
-  if ruling.pulled is some(pulled) {
-    <g class="pull">
-      <rect x="-41" y="22" width="82" height="27" rx="13"/>
-      <text y="42">"pulls {ring_name(pulled.ring)}"</text>
-    </g>
-  }
+}
+
+view Tag(label: Str) {
+  <g class="pull">
+    <rect x="-41" y="22" width="82" height="27" rx="13"/>
+    <text y="42">{label}</text>
+  </g>
 }

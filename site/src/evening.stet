@@ -25,3 +25,7 @@ pub fn stop_aiming_at(ring: Size) {
 }
 
 pub fn call(ring: Size) { _ = @game.call(ring) }
+
+pub fn undo() { _ = @game.undo() }
+
+pub fn start_over() { @game = Game(@listing.dance) }

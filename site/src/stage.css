@@ -5,3 +5,8 @@
 .caption { display: grid; place-items: center; height: 3.25rem; margin: 0; padding: 0 0.5rem; text-align: center }
 .caption span { padding: 0.3rem 1rem; border-radius: 1rem; background: #140e1ccc; color: var(--chalk); line-height: 1.25 }
 .caption .stumbles { color: #ffb095 }
+
+.ribbon { fill: none; stroke: var(--dress); stroke-linecap: round; pointer-events: none; animation: appear 0.35s }
+.glow { stroke-width: 92; stroke-opacity: 0.28 }
+.band { stroke-width: 9 }
+@keyframes appear { from { opacity: 0 } }

@@ -5,11 +5,11 @@ import ./geometry { Circle, Point }
 
 // The radius leaves room for a dancer in each place. A ring's first place is at `first_angle`.
 pub table Venue | title: Str          | ring_size: Size | radius: F64 | first_angle: F64 {
-  yard          | "The Inn Yard"      | 6               | 125.0       | -90.0
-  barn          | "The Tithe Barn"    | 6               | 125.0       | -90.0
+  yard          | "The Inn Yard"      | 6               | 140.0       | -90.0
+  barn          | "The Tithe Barn"    | 6               | 140.0       | -90.0
   kitchen       | "The Farm Kitchen"  | 4               | 135.0       | -135.0
   orchard       | "The Orchard"       | 8               | 165.0       | -90.0
-  green         | "The Village Green" | 6               | 125.0       | 180.0
+  green         | "The Village Green" | 6               | 140.0       | 180.0
   hall          | "The Harvest Hall"  | 8               | 165.0       | -90.0
 }
 

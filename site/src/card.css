@@ -1,0 +1,22 @@
+.heading p { margin: 0; color: var(--primary-text); font-size: 0.78rem; font-weight: 700; letter-spacing: 0.07em; text-transform: uppercase }
+.heading h2 { margin: 0; font-size: 1.9rem; line-height: 1.15 }
+
+.couples ul { display: grid; grid-template-columns: repeat(3, 1fr); gap: 0.4rem; margin: 0; padding: 0; list-style: none }
+.couples li { position: relative; margin: 0; padding: 0.35rem 0.1rem 0.2rem; border: 1px dashed #c9b58e; border-radius: 8px; font-size: 0.78rem; text-align: center }
+.couples li.together { border: 1px solid #d9a520; background: #ffe9a8; font-weight: 700 }
+.couples svg { display: block; height: 2.9rem; margin: auto }
+.left, .right { transition: translate 0.4s }
+.left { translate: -44px }
+.right { translate: 44px }
+.together .left { translate: -27px }
+.together .right { translate: 27px }
+
+.message { padding: 0.7rem 0.9rem; border-radius: var(--radius); background: #f2e3c3 }
+.message h3 { margin: 0 0 0.15rem; font-size: 1.3rem }
+.message p { margin: 0; line-height: 1.4 }
+.message.reunited { background: #ffe08a }
+.message.out_of_tune { background: #ffd9c9 }
+
+.controls { display: grid; grid-template-columns: 1fr 1fr; gap: 0.5rem }
+.controls button { min-height: 2.6rem; border: 1px solid #c9b58e; background: #fffaf0 }
+.controls button:hover:enabled { background: #fff }

@@ -1,0 +1,68 @@
+// The dance card beside the floor, which says how the dance is going.
+import icons { Icon }
+import ./evening
+import ./figures { Figure }
+import ./guests { Couple }
+
+pub view Heading() {
+  <hgroup class="heading">
+    <p>{evening.listing.venue.title}</p>
+    <h2>{evening.listing.title}</h2>
+  </hgroup>
+}
+
+pub view Couples() {
+  couples = evening.game.dance.couples()
+  together = couples.count(couple => evening.game.is_together(couple))
+
+  <div class="couples">
+    <h3>"Side by side" <b>"{together} of {couples.size}"</b></h3>
+    <ul>
+      for couple in couples key couple.name {
+        <Pair couple={couple} is_together={evening.game.is_together(couple)}/>
+      }
+    </ul>
+  </div>
+}
+
+view Pair(couple: Couple, is_together: Bool) {
+  <li class.together={is_together}>
+    <svg viewBox="-76 -54 152 96" aria-hidden="true">
+      <g class="left"><Figure dancer={:lead(couple)} is_happy={is_together}/></g>
+      <g class="right"><Figure dancer={:follow(couple)} is_happy={is_together}/></g>
+    </svg>
+    "{couple.lead_name} & {couple.follow_name}"
+    <span class="sr-only">
+      if is_together { "together" } else { "apart" }
+    </span>
+  </li>
+}
+
+pub view Message() {
+  <div class="message {evening.game.outcome().name}" role="status">
+    match evening.game.outcome() {
+      :dancing => <p>"Get every couple side by side before the tune ends."</p>
+      :reunited => {
+        <h3>"Reunited!"</h3>
+        <p>"That took {evening.game.calls.size.with_noun("call", "calls")}."</p>
+      }
+      :out_of_tune => {
+        <h3>"The tune is over"</h3>
+        <p>"Somebody is still on their own. Undo a call or two, or start over."</p>
+      }
+    }
+  </div>
+}
+
+pub view Controls() {
+  is_at_start = evening.game.calls.is_empty()
+
+  <div class="controls">
+    <button disabled={is_at_start} on.click={evening.undo()}>
+      <Icon name={icons.undo_2}/>"Undo"
+    </button>
+    <button disabled={is_at_start} on.click={evening.start_over()}>
+      <Icon name={icons.skip_back}/>"Start over"
+    </button>
+  </div>
+}
