@@ -1,5 +1,5 @@
-import test_tabs { css, open_tab }
-import ./onlooker { arrows, standing }
+import test_tabs { css, open_tab, wait }
+import ./onlooker { arrows, dance_through, spot_of, standing }
 
 with test_tabs
 
@@ -9,9 +9,9 @@ test "the first dance is drawn with everyone in their starting place" {
 
 test "a call turns its ring clockwise, or with Barnaby turns two rings back" {
   tab = open_tab("/")
-  tab.click("Call A")
+  dance_through(tab, "A")
   expect standing(tab, :yard) == ". Ada . . . . . . Barnaby Ned"
-  tab.click("Call B")
+  dance_through(tab, "B")
   expect standing(tab, :yard) == ". Ada . . . . . Barnaby Ned ."
 }
 
@@ -35,5 +35,41 @@ test "a ring's button works from the keyboard, and shows its call while it has t
   tab.focus("Call A")
   expect tab.is_visible("A steps clockwise.")
   tab.press(each("enter", "space"))
+  wait(1s)
+  expect standing(tab, :yard) == ". Ada . . . . . . Barnaby Ned"
+}
+
+test "dancers go round the circle, and the pulled ring waits for the called one" {
+  tab = open_tab("/")
+  ada_at_start = spot_of(tab, "Ada")
+  tab.click("Call B")
+  wait(250ms)
+  ned = spot_of(tab, "Ned") else panic("Ned isn't drawn")
+  expect 130.0 < ned.x < 235.0 and ((ned.x - 121.2).hypot(ned.y) - 140.0).abs() < 0.2
+  expect spot_of(tab, "Ada") == ada_at_start and tab.is_visible("Oops!")
+  wait(500ms)
+  expect spot_of(tab, "Ada") != ada_at_start and not tab.is_visible("Oops!")
+}
+
+test "calls and undos that come faster than the dancers are all carried out" {
+  tab = open_tab("/")
+  for label in ["Call B", "Call B", "Undo", "Undo", "Call A", "Call B"] { tab.click(label) }
+  wait(3s)
+  expect standing(tab, :yard) == ". Ada . . . . . Barnaby Ned ."
+}
+
+test "starting over in the middle of a step stops it" {
+  tab = open_tab("/")
+  tab.click("Call B")
+  wait(200ms)
+  tab.click("Start over")
+  wait(100ms)
+  expect standing(tab, :yard) == "Ada . . . . . . . Barnaby Ned"
+}
+
+test "for someone who asks for less motion, the dancers arrive at once" {
+  tab = open_tab("/")
+  tab.set_reduced_motion(true)
+  tab.click("Call A")
   expect standing(tab, :yard) == ". Ada . . . . . . Barnaby Ned"
 }

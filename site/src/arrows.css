@@ -1,6 +1,6 @@
 .clockwise { --way: var(--chalk) }
 .anticlockwise { --way: var(--stumble) }
-.ring.is-over, .hub[aria-disabled="true"] { --way: var(--chalk) }
+.ring.is-idle, .hub[aria-disabled="true"] { --way: var(--chalk) }
 
 .track {
   fill: var(--way);
@@ -12,12 +12,14 @@
 }
 .arrow path { fill: var(--way); stroke: var(--ink); stroke-width: 1.5; stroke-linejoin: round; transition: scale 0.2s }
 
-.ring, .hub { transition: opacity 0.2s }
+.ring, .hub, .arrow { transition: opacity 0.2s }
+/* A ring's arrows are about the next call, so they'd mislead while it's still making the last. */
+.is-idle .arrow { opacity: 0; transition-duration: 0s }
 .ring.part-left_out { opacity: 0.25 }
 .hub.part-left_out { opacity: 0.4 }
 .hub.part-pulled .disc { fill: var(--ink); stroke: var(--way) }
 .hub.part-pulled .letter { fill: var(--way) }
-.part-called .track, .part-pulled .track { fill-opacity: 0.16; stroke-opacity: 1; stroke-width: 6 }
+.is-turning .track, .part-called .track, .part-pulled .track { fill-opacity: 0.16; stroke-opacity: 1; stroke-width: 6 }
 .part-pulled .track { fill-opacity: 0.08; stroke-width: 4; stroke-dasharray: 10 9 }
 .part-called .arrow path { scale: 1.5 }
 .part-pulled .arrow path { scale: 1.2 }

@@ -28,7 +28,8 @@ pub view RingArrows(ring: Size) {
 
   <g
     class="ring ring-{ring_name(ring)} {way.name} part-{part_in(evening.preview, ring).name}"
-    class.is-over={not evening.is_dancing}
+    class.is-idle={not evening.is_dancing or not evening.is_still}
+    class.is-turning={evening.movement.pending.first()?.ring == ring}
   >
     <circle class="track" cx={circle.center.x} cy={circle.center.y} r={circle.radius}/>
     if evening.is_dancing {

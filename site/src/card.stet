@@ -13,13 +13,12 @@ pub view Heading() {
 
 pub view Couples() {
   couples = evening.game.dance.couples()
-  together = couples.count(couple => evening.game.is_together(couple))
 
   <div class="couples">
-    <h3>"Side by side" <b>"{together} of {couples.size}"</b></h3>
+    <h3>"Side by side" <b>"{evening.joined_couples.size} of {couples.size}"</b></h3>
     <ul>
       for couple in couples key couple.name {
-        <Pair couple={couple} is_together={evening.game.is_together(couple)}/>
+        <Pair couple={couple} is_together={evening.joined_couples.has(couple)}/>
       }
     </ul>
   </div>
@@ -39,8 +38,8 @@ view Pair(couple: Couple, is_together: Bool) {
 }
 
 pub view Message() {
-  <div class="message {evening.game.outcome().name}" role="status">
-    match evening.game.outcome() {
+  <div class="message {evening.shown_outcome.name}" role="status">
+    match evening.shown_outcome {
       :dancing => <p>"Get every couple side by side before the tune ends."</p>
       :reunited => {
         <h3>"Reunited!"</h3>

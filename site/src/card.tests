@@ -1,5 +1,5 @@
-import test_tabs { css, open_tab }
-import ./onlooker { arrows, standing }
+import test_tabs { css, open_tab, wait }
+import ./onlooker { arrows, dance_through, standing }
 
 with test_tabs
 
@@ -7,23 +7,23 @@ test "the card counts the calls and the couples, up to a win" {
   tab = open_tab("/")
   expect tab.texts(css("h3 b")) == ["4 calls left", "0 of 1"]
   expect tab.texts(css(".couples li")) == ["Ned & Ada apart"] and tab.count(css(".ribbon")) == 0
-  tab.click("Call A")
-  tab.click("Call A")
+  dance_through(tab, "AA")
   expect tab.texts(css("h3 b")) == ["2 calls left", "1 of 1"]
   expect tab.texts(css(".tune li")) == ["A", "A", "", ""]
   expect tab.texts(css(".couples li")) == ["Ned & Ada together"]
   expect tab.is_visible("Reunited!") and arrows(tab, "A") == ""
 
-  // Ned is at the bottom of B, and Ada is in the lower of the shared places.
-  expect tab.attribute(css(".band"), "d") == "M121.2 140.0 L0.0 70.0"
+  // Ada is in the lower of the shared places, and Ned is at the bottom of B.
+  expect tab.attribute(css(".band"), "d") == "M0.0 70.0 L121.2 140.0"
 }
 
 test "when the tune is over no call is taken, until one is undone" {
   tab = open_tab("/")
-  for _ in 0..4 { tab.click("Call B") }
+  dance_through(tab, "BBBB")
   expect tab.is_visible("The tune is over") and tab.is_visible("0 calls left")
   at_end = standing(tab, :yard)
   tab.press_in("Call A", "enter")
+  wait(1s)
   expect standing(tab, :yard) == at_end
 
   tab.click("Undo")
@@ -35,6 +35,7 @@ test "undoing and starting over put the dancers back" {
   tab = open_tab("/")
   expect tab.is_disabled("Undo") and tab.is_disabled("Start over")
   for label in ["Call A", "Call B", "Undo"] { tab.click(label) }
+  wait(3s)
   expect standing(tab, :yard) == ". Ada . . . . . . Barnaby Ned"
   tab.click("Start over")
   expect standing(tab, :yard) == "Ada . . . . . . . Barnaby Ned" and tab.is_visible("4 calls left")

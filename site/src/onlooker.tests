@@ -1,9 +1,17 @@
 // Helpers that read the picture back, as someone who's looking at it would.
 import math { tau }
-import test_tabs { BrowserTab, css }
+import test_tabs { BrowserTab, css, wait }
 import ./geometry { Point }
 import ./guests { Couple }
 import ./venues { Venue }
+
+// Makes calls such as "ABB", and waits for the dancers after each.
+pub fn dance_through(tab: BrowserTab, calls: Str) {
+  for ring in calls.chars {
+    tab.click("Call {ring}")
+    wait(1100ms)
+  }
+}
 
 // The numbers in an attribute such as "translate(3 4) rotate(90)".
 pub fn numbers_in(text: Str) -> List<F64> {

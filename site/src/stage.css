@@ -10,3 +10,13 @@
 .glow { stroke-width: 92; stroke-opacity: 0.28 }
 .band { stroke-width: 9 }
 @keyframes appear { from { opacity: 0 } }
+
+.oops { fill: #fff; stroke: var(--ink); stroke-width: 6; stroke-linejoin: round; paint-order: stroke; font: italic 700 26px var(--font-heading); text-anchor: middle; pointer-events: none }
+
+@media (prefers-reduced-motion: no-preference) {
+  .body { transform-origin: 0 36px }
+  .wobbly { animation: wobble 1.3s ease-in-out infinite alternate }
+  .reunited .happy { animation: jump 0.32s ease-out 12 alternate }
+}
+@keyframes wobble { from { rotate: -4deg } to { rotate: 4deg } }
+@keyframes jump { to { translate: 0 -14px } }

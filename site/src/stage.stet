@@ -2,22 +2,28 @@
 import ./arrows { CallButton, RingArrows }
 import ./evening
 import ./figures { Figure }
-import ./geometry { Point }
-import ./guests { Couple, Dancer }
+import ./guests { Couple }
+import ./motion { Pose }
 import ./words
 
 pub view Stage() {
   plan = evening.plan
 
-  <svg class="floor" viewBox={plan.view_box()} role="group" aria-label="The dance floor">
+  <svg
+    class="floor {evening.shown_outcome.name}"
+    viewBox={plan.view_box()}
+    role="group"
+    aria-label="The dance floor"
+  >
     for ring in 0..plan.circles.size { <RingArrows ring={ring}/> }
-    for couple in evening.game.dance.couples() key couple.name {
-      if evening.game.is_together(couple) { <Ribbon couple={couple}/> }
-    }
-    for place, dancer in evening.game.dancers() key dancer.name() {
-      <Guest dancer={dancer} spot={plan.spots[place]}/>
-    }
+    for couple in evening.joined_couples key couple.name { <Ribbon couple={couple}/> }
+    for pose in evening.poses key pose.dancer.name() { <Guest pose={pose}/> }
     for ring in 0..plan.circles.size { <CallButton ring={ring}/> }
+    for pose in evening.poses key pose.dancer.name() {
+      if pose.is_stumbling {
+        <text class="oops" x={pose.spot.x} y={pose.spot.y - 64.0}>"Oops!"</text>
+      }
+    }
   </svg>
 }
 
@@ -25,29 +31,31 @@ pub view Caption() {
   <p class="caption">
     if evening.preview is some(ruling) {
       <span class.stumbles={ruling.pulled is not none}>{words.describe_ruling(ruling)}</span>
-    } else if evening.is_dancing {
+    } else if evening.is_dancing and evening.is_still {
       <span>"Press a letter to call its ring."</span>
     }
   </p>
 }
 
-view Guest(dancer: Dancer, spot: Point) {
-  is_happy = dancer.couple() is some(couple) and evening.game.is_together(couple)
+view Guest(pose: Pose) {
+  is_happy = pose.dancer.couple() is some(couple) and evening.joined_couples.has(couple)
 
-  <g class="guest" data-name={dancer.name()} transform="translate({spot.svg()})">
+  <g class="guest" data-name={pose.dancer.name()} transform="translate({pose.spot.svg()})">
     <ellipse class="shadow" cy="36" rx="25" ry="7"/>
-    <Figure dancer={dancer} is_happy={is_happy}/>
+    <g transform="translate(0 {(-pose.hop).to_fixed(1)}) rotate({pose.lean.to_fixed(1)} 0 30)">
+      <g class="body" class.happy={is_happy} class.wobbly={pose.dancer == :clumsy}>
+        <Figure dancer={pose.dancer} is_happy={is_happy}/>
+      </g>
+    </g>
   </g>
 }
 
 // A couple who are side by side hold a ribbon between them.
 view Ribbon(couple: Couple) {
-  dancers = evening.game.dancers()
-  lead = evening.plan.spots[dancers.find(:lead(couple)) else return]
-  follow = evening.plan.spots[dancers.find(:follow(couple)) else return]
+  [one, other] = evening.poses.filter(pose => pose.dancer.couple() == couple) else return
 
   <g class="ribbon couple-{couple.name}">
-    <path class="glow" d="M{lead.svg()} L{follow.svg()}"/>
-    <path class="band" d="M{lead.svg()} L{follow.svg()}"/>
+    <path class="glow" d="M{one.spot.svg()} L{other.spot.svg()}"/>
+    <path class="band" d="M{one.spot.svg()} L{other.spot.svg()}"/>
   </g>
 }
