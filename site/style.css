@@ -28,6 +28,13 @@ h1, h2, h3 { font-family: var(--font-heading) }
 .page { background: var(--night); display: grid; grid-template-rows: auto minmax(0, 1fr); height: 100dvh; min-height: 600px }
 .masthead { display: flex; align-items: center; gap: 0.5rem; padding: 0.6rem 1.25rem; color: var(--chalk) }
 .masthead h1 { margin: 0 auto 0 0; font-size: 1.7rem; font-style: italic; white-space: nowrap }
+.masthead button { color: inherit }
+.masthead button:hover { background: #ffffff22 }
+
+dialog { background: var(--paper); color: var(--ink) }
+dialog > header { display: flex; align-items: center; gap: 0.75rem }
+dialog > header h2 { margin: 0 auto 0 0; font-size: 1.7rem }
+dialog > header p { margin: 0 }
 
 main { display: grid; grid-template-columns: minmax(0, 1fr) 23rem; gap: 1rem; min-height: 0; padding: 0 1rem 1rem }
 .stage { display: grid; grid-template-rows: minmax(0, 1fr) auto; min-height: 0 }

@@ -12,7 +12,8 @@
 .together .right { translate: 27px }
 
 .message { padding: 0.7rem 0.9rem; border-radius: var(--radius); background: #f2e3c3 }
-.message h3 { margin: 0 0 0.15rem; font-size: 1.3rem }
+.message .button { width: 100%; min-height: 2.6rem; margin-top: 0.6rem }
+.message h3 { display: flex; align-items: center; justify-content: space-between; margin: 0 0 0.15rem; font-size: 1.3rem }
 .message p { margin: 0; line-height: 1.4 }
 .message.reunited { background: #ffe08a }
 .message.out_of_tune { background: #ffd9c9 }

@@ -1,12 +1,15 @@
 // The dance card beside the floor, which says how the dance is going.
 import icons { Icon }
+import ./program
+import ./rating { Rating }
+import ./words
 import ./evening
 import ./figures { Figure }
 import ./guests { Couple }
 
 pub view Heading() {
   <hgroup class="heading">
-    <p>{evening.listing.venue.title}</p>
+    <p>"No. {evening.listing.number} · {evening.listing.venue.title}"</p>
     <h2>{evening.listing.title}</h2>
   </hgroup>
 }
@@ -41,16 +44,23 @@ pub view Message() {
   <div class="message {evening.shown_outcome.name}" role="status">
     match evening.shown_outcome {
       :dancing => <p>"Get every couple side by side before the tune ends."</p>
-      :reunited => {
-        <h3>"Reunited!"</h3>
-        <p>"That took {evening.game.calls.size.with_noun("call", "calls")}."</p>
-      }
+      :reunited => <Victory/>
       :out_of_tune => {
         <h3>"The tune is over"</h3>
         <p>"Somebody is still on their own. Undo a call or two, or start over."</p>
       }
     }
   </div>
+}
+
+view Victory() {
+  <h3>"Reunited!" <Rating stars={evening.stars}/></h3>
+  <p>{words.describe_win(evening.game)}</p>
+  if program.numbered(evening.listing.number + 1) is some(next) {
+    <a class="button primary" href={next.address()} autofocus>
+      "Next dance"<Icon name={icons.arrow_right}/>
+    </a>
+  }
 }
 
 pub view Controls() {

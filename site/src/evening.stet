@@ -1,11 +1,14 @@
 // The dance that's under way, and all that the player can do to it.
+import router
 import ./couples { are_side_by_side }
 import ./game { Game, Outcome }
 import ./motion { Motion }
-import ./program
+import ./program { Listing }
+import ./progress { stars_for }
+import ./scorebook
 
-pub var listing = program.listings[0]
-pub var game = Game(program.listings[0].dance)
+pub var listing = listing_at_address()
+pub var game = Game(@listing.dance)
 pub var movement = Motion {}
 
 // The ring whose button has the pointer or the keyboard's focus.
@@ -32,6 +35,26 @@ pub live preview = if @aimed_ring is some(ring) and @is_dancing and @is_still {
   none
 }
 
+pub live stars = stars_for(@game, false)
+
+// An address that names no dance leads to the first that's still to be won.
+fn listing_at_address() -> Listing {
+  if router.query("dance")?.to_int() is some(number) and program.numbered(number) is some(found) {
+    return found
+  }
+
+  scorebook.first_unfinished()
+}
+
+task follow_address {
+  restart on router.url
+
+  @listing = listing_at_address()
+  @aimed_ring = none
+  start_over()
+  router.replace(@listing.address())
+}
+
 task animate {
   run while not @is_still
 
@@ -54,6 +77,7 @@ pub fn stop_aiming_at(ring: Size) {
 pub fn call(ring: Size) {
   ruling = @game.call(ring) else return
   if wants_motion() { @movement.show_call(ruling) }
+  if @stars > 0 { scorebook.award(@listing.id, @stars) }
 }
 
 pub fn undo() {

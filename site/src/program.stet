@@ -7,8 +7,14 @@ import ./venues { Venue }
 // Each tune has this many bars more than the shortest solution needs.
 pub const spare_bars = 2
 
-// A dance as it's announced.
-pub data Listing { title: Text, venue: Venue, dance: Dance }
+// A dance as it's announced. Stars are saved by `id`, so the program can be put in another order.
+pub data Listing { id: Text, number: Int, title: Text, venue: Venue, dance: Dance }
+
+pub fn Listing.address(self) -> Href { "?dance={@number}" }
+
+pub fn numbered(number: Int) -> Listing? {
+  listings.first_where(listing => listing.number == number)
+}
 
 // A start has one letter for each place, as `read_start` explains.
 table Recorded   | title: Str              | venue: Venue | start: Str                  | solution: Str {
@@ -45,7 +51,7 @@ fn Recorded.listing(self) -> Listing {
   floor = @venue.plan().floor
   dance = Dance.checked(floor, read_start(@start), solution.size + spare_bars, solution)
     else panic("{@title} can't be danced as it's recorded")
-  Listing { title: @title, venue: @venue, dance }
+  Listing { id: @name, number: Int(self) + 1, title: @title, venue: @venue, dance }
 }
 
 // "!" is the clumsy guest and "." is a villager. A couple share a letter, of which the lead has the

@@ -1,0 +1,55 @@
+// The program, from which any dance can be chosen.
+import icons { Icon }
+import widgets/dialog
+import ./evening
+import ./program { Listing, listings }
+import ./rating { Rating }
+import ./scorebook
+import ./venues { Venue }
+
+pub view Chooser(on.close) {
+  <dialog.Dialog class="chooser" aria-label="The program" on.close={on.close()}>
+    <header>
+      <h2>"The program"</h2>
+      <p>"{scorebook.total} of {listings.size * 3} stars"</p>
+      <button class="ghost icon" aria-label="Close" on.click={on.close()}>
+        <Icon name={icons.x}/>
+      </button>
+    </header>
+    <div class="venues">
+      for venue in Venue.all {
+        <div>
+          <h3><Sketch venue={venue}/>{venue.title}</h3>
+          for listing in listings if listing.venue == venue key listing.id {
+            <Entry listing={listing} on.choose={on.close()}/>
+          }
+        </div>
+      }
+    </div>
+  </dialog.Dialog>
+}
+
+view Entry(listing: Listing, on.choose) {
+  is_current = listing.id == evening.listing.id
+
+  <a
+    href={listing.address()}
+    aria-current={if is_current { "page" }}
+    autofocus={is_current}
+    on.click={on.choose()}
+  >
+    <span class="place">{listing.number}</span>
+    <span class="title">{listing.title}</span>
+    <Rating stars={scorebook.stars(listing)}/>
+  </a>
+}
+
+view Sketch(venue: Venue) {
+  plan = venue.plan()
+
+  <svg viewBox={plan.view_box()} aria-hidden="true">
+    for ring, circle in plan.circles key ring {
+      <circle cx={circle.center.x} cy={circle.center.y} r={circle.radius}/>
+    }
+  </svg>
+}
