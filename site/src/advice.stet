@@ -35,3 +35,13 @@ pub fn advise(game: Game) -> Advice {
 
   Advice { take_back: game.calls.size, then_call: dance.solution }
 }
+
+// The ring to call now, unless there are calls to take back first.
+pub fn Advice.next_call(self) -> Size? {
+  if @take_back == 0 { @then_call.first() } else { none }
+}
+
+// Advice to take calls back goes on applying while it's being followed.
+pub fn Advice.after_undo(self) -> Advice? {
+  if @take_back == 0 { none } else { Advice { ..self, take_back: @take_back - 1 } }
+}

@@ -27,6 +27,7 @@
 .hub { cursor: pointer; outline: none; touch-action: manipulation; -webkit-tap-highlight-color: transparent }
 .hub[aria-disabled="true"] { cursor: default; opacity: 0.25 }
 .reach { fill: transparent }
+.is-advised .reach { fill: #ffcf5655; stroke: var(--gold); stroke-width: 4 }
 .hub:focus-visible .reach { stroke: #fff; stroke-width: 3 }
 .disc { fill: var(--way); stroke: var(--ink); stroke-width: 2; transition: fill 0.2s, scale 0.15s }
 .hub.part-called .disc { scale: 1.1 }

@@ -57,6 +57,7 @@ pub view CallButton(ring: Size) {
   // A press doesn't take the focus, or its preview would stay after the pointer had gone.
   <g
     class="hub hub-{ring_name(ring)} {way_shown(ring).name} part-{part.name}"
+    class.is-advised={evening.advice?.next_call() == ring}
     transform="translate({evening.plan.hub(ring).svg()})"
     role="button"
     tabindex="0"

@@ -42,12 +42,20 @@ view Pair(couple: Couple, is_together: Bool) {
 
 pub view Message() {
   <div class="message {evening.shown_outcome.name}" role="status">
-    match evening.shown_outcome {
-      :dancing => <p>"Get every couple side by side before the tune ends."</p>
-      :reunited => <Victory/>
-      :out_of_tune => {
-        <h3>"The tune is over"</h3>
-        <p>"Somebody is still on their own. Undo a call or two, or start over."</p>
+    if evening.is_watching {
+      <h3>"The recorded solution"</h3>
+      <p>"{words.list_calls(evening.game.dance.solution)}. Start over to dance it yourself."</p>
+    } else if evening.advice is some(advice) {
+      <h3>"The fiddler whispers"</h3>
+      <p>{words.describe_advice(advice)}</p>
+    } else {
+      match evening.shown_outcome {
+        :dancing => <p>"Get every couple side by side before the tune ends."</p>
+        :reunited => <Victory/>
+        :out_of_tune => {
+          <h3>"The tune is over"</h3>
+          <p>"Somebody is still on their own. Undo a call or two, or start over."</p>
+        }
       }
     }
   </div>
@@ -55,7 +63,7 @@ pub view Message() {
 
 view Victory() {
   <h3>"Reunited!" <Rating stars={evening.stars}/></h3>
-  <p>{words.describe_win(evening.game)}</p>
+  <p>{words.describe_win(evening.game, evening.was_helped)}</p>
   if program.numbered(evening.listing.number + 1) is some(next) {
     <a class="button primary" href={next.address()} autofocus>
       "Next dance"<Icon name={icons.arrow_right}/>
@@ -64,14 +72,18 @@ view Victory() {
 }
 
 pub view Controls() {
-  is_at_start = evening.game.calls.is_empty()
+  is_at_start = evening.game.calls.is_empty() and not evening.is_watching
 
   <div class="controls">
-    <button disabled={is_at_start} on.click={evening.undo()}>
+    <button disabled={evening.game.calls.is_empty()} on.click={evening.undo()}>
       <Icon name={icons.undo_2}/>"Undo"
     </button>
     <button disabled={is_at_start} on.click={evening.start_over()}>
       <Icon name={icons.skip_back}/>"Start over"
     </button>
+    <button disabled={not evening.can_hint} on.click={evening.ask_for_hint()}>
+      <Icon name={icons.lightbulb}/>"Hint"
+    </button>
+    <button on.click={evening.show_solution()}><Icon name={icons.eye}/>"Show me"</button>
   </div>
 }

@@ -1,5 +1,6 @@
 // The dance that's under way, and all that the player can do to it.
 import router
+import ./advice { Advice, advise }
 import ./couples { are_side_by_side }
 import ./game { Game, Outcome }
 import ./motion { Motion }
@@ -13,6 +14,16 @@ pub var movement = Motion {}
 
 // The ring whose button has the pointer or the keyboard's focus.
 var aimed_ring: Size? = none
+
+// The latest hint, for as long as it applies.
+pub var advice: Advice? = none
+
+// Once a hint or the solution has been seen, starting over doesn't make it unseen.
+pub var was_helped = false
+
+// Whether the calls so far were made by the page, to show the solution, and which is next.
+pub var is_watching = false
+var shown_ring: Size? = none
 
 pub live plan = @listing.venue.plan()
 pub live is_dancing = @game.outcome() == :dancing
@@ -29,13 +40,16 @@ pub live joined_couples = @game.dance.couples().filter(
 )
 
 // What would happen if the ring that's aimed at were called.
-pub live preview = if @aimed_ring is some(ring) and @is_dancing and @is_still {
+live previewed_ring = if @is_watching { @shown_ring } else { @aimed_ring }
+
+pub live preview = if @previewed_ring is some(ring) and @is_dancing and @is_still {
   some(@game.ruling(ring))
 } else {
   none
 }
 
-pub live stars = stars_for(@game, false)
+pub live stars = if @is_watching { 0 } else { stars_for(@game, @was_helped) }
+pub live can_hint = @game.outcome() != :reunited
 
 // An address that names no dance leads to the first that's still to be won.
 fn listing_at_address() -> Listing {
@@ -51,6 +65,7 @@ task follow_address {
 
   @listing = listing_at_address()
   @aimed_ring = none
+  @was_helped = false
   start_over()
   router.replace(@listing.address())
 }
@@ -75,17 +90,62 @@ pub fn stop_aiming_at(ring: Size) {
 }
 
 pub fn call(ring: Size) {
+  if not @is_dancing { return }
+  take_over()
+  @advice = none
+  perform(ring)
+  if @stars > 0 { scorebook.award(@listing.id, @stars) }
+}
+
+fn perform(ring: Size) {
   ruling = @game.call(ring) else return
   if wants_motion() { @movement.show_call(ruling) }
-  if @stars > 0 { scorebook.award(@listing.id, @stars) }
 }
 
 pub fn undo() {
   ruling = @game.undo() else return
+  take_over()
+  @advice = @advice?.after_undo()
   if wants_motion() { @movement.show_undo(ruling) }
 }
 
 pub fn start_over() {
+  take_over()
   @game = Game(@listing.dance)
   @movement = Motion {}
+  @advice = none
+}
+
+pub fn ask_for_hint() {
+  if not @can_hint { return }
+  take_over()
+  @was_helped = true
+  @advice = advise(@game)
+}
+
+pub fn show_solution() {
+  start_over()
+  @was_helped = true
+  @is_watching = true
+  play_solution()
+}
+
+// Each call is previewed for a moment, so that there's time to read its arrows.
+action play_solution() {
+  restart if running
+
+  for ring in copy @game.dance.solution {
+    @shown_ring = ring
+    await sleep(1200ms)
+    @shown_ring = none
+    perform(ring)
+    await sleep(1s)
+  }
+}
+
+// Whatever the player does ends a showing of the solution.
+fn take_over() {
+  play_solution.stop()
+  @is_watching = false
+  @shown_ring = none
 }

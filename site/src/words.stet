@@ -1,4 +1,5 @@
 // The sentences that say what the picture shows.
+import ./advice { Advice }
 import ./calls { Ruling }
 import ./game { Game }
 import ./venues { ring_name }
@@ -9,9 +10,20 @@ pub fn describe_ruling(ruling: Ruling) -> Text {
   "Barnaby! {called}, then pulls {ring_name(pulled.ring)} {pulled.way.name}."
 }
 
-pub fn describe_win(game: Game) -> Text {
+pub fn describe_win(game: Game, was_helped: Bool) -> Text {
   took = "That took {game.calls.size.with_noun("call", "calls")}"
+  if was_helped { return "{took}, with a little help." }
   fewest = game.dance.solution.size
   if game.calls.size <= fewest { return "{took}, and it can’t be done in fewer." }
   "{took}. It can be done in {fewest}."
 }
+
+pub fn describe_advice(advice: Advice) -> Text {
+  if advice.next_call() is some(ring) {
+    return "Call {ring_name(ring)}. You’re {advice.then_call.size.with_noun("call", "calls")} from home."
+  }
+
+  "There’s no way home from here in time. Undo {advice.take_back.with_noun("call", "calls")}."
+}
+
+pub fn list_calls(calls: [Size]) -> Text { calls.map(ring => ring_name(ring)).join(", ") }

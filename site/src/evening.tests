@@ -1,0 +1,75 @@
+import test_tabs { css, open_tab, wait }
+import ./onlooker { dance_through, standing }
+
+with test_tabs
+
+test "following the hints wins, for one star" {
+  tab = open_tab("/?dance=5")
+  for (ring, distance) in [("B", "3 calls"), ("A", "2 calls"), ("C", "1 call")] {
+    tab.click("Hint")
+    expect tab.is_visible("Call {ring}. You’re {distance} from home.")
+    expect tab.texts(css(".is-advised .letter")) == [ring]
+    dance_through(tab, ring)
+    expect tab.count(css(".is-advised")) == 0
+  }
+
+  expect tab.is_visible("That took 3 calls, with a little help.")
+  expect tab.count(css(".message .earned")) == 1 and tab.is_disabled("Hint")
+}
+
+test "a hint at a dead end counts down the calls to undo, and then names the next" {
+  tab = open_tab("/?dance=1")
+  dance_through(tab, "BBBB")
+  tab.click("Hint")
+  for count in ["4 calls", "3 calls", "2 calls", "1 call"] {
+    expect tab.is_visible("There’s no way home from here in time. Undo {count}.")
+    expect tab.count(css(".is-advised")) == 0
+    tab.click("Undo")
+  }
+
+  expect tab.is_visible("Call A. You’re 2 calls from home.")
+}
+
+test "starting over doesn't hide that there was help, but the next dance starts afresh" {
+  tab = open_tab("/?dance=1")
+  tab.click(each("Hint", "Show me"))
+  dance_through(tab, "B")
+  tab.click("Start over")
+  dance_through(tab, "AA")
+  expect tab.count(css(".message .earned")) == 1
+  tab.click("Next dance")
+  dance_through(tab, "BB")
+  expect tab.count(css(".message .earned")) == 3
+}
+
+test "the recorded solution is played from the start, and watching it earns nothing" {
+  tab = open_tab("/?dance=5")
+  dance_through(tab, "C")
+  tab.click("Show me")
+  expect tab.is_visible("B, A, C. Start over to dance it yourself.")
+  expect tab.is_visible("Barnaby! B steps anticlockwise, then pulls C anticlockwise.")
+  wait(8s)
+  expect tab.texts(css(".tune li")) == ["B", "A", "C", "", ""] and tab.is_visible("1 of 1")
+  tab.press_in("Call A", "enter")
+  tab.click("Program")
+  expect tab.is_visible("0 of 72 stars")
+}
+
+test "whatever the player does stops the showing" {
+  tab = open_tab("/?dance=5")
+  tab.click("Show me")
+  wait(1500ms)
+  (label, left) = each(("Call B", 3), ("Undo", 5), ("Start over", 5), ("Hint", 4))
+  tab.click(label)
+  wait(8s)
+  expect tab.is_visible("{left} calls left") and not tab.is_visible("The recorded solution")
+}
+
+test "a showing doesn't carry on into another dance" {
+  tab = open_tab("/?dance=24")
+  tab.click("Show me")
+  tab.click("Program")
+  tab.click(css("a[href='?dance=1']"))
+  wait(8s)
+  expect standing(tab, :yard) == "Ada . . . . . . . Barnaby Ned"
+}
