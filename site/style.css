@@ -28,7 +28,7 @@ h1, h2, h3 { font-family: var(--font-heading) }
 .page { background: var(--night); display: grid; grid-template-rows: auto minmax(0, 1fr); height: 100dvh; min-height: 600px }
 .masthead { display: flex; align-items: center; gap: 0.5rem; padding: 0.6rem 1.25rem; color: var(--chalk) }
 .masthead h1 { margin: 0 auto 0 0; font-size: 1.7rem; font-style: italic; white-space: nowrap }
-.masthead button { color: inherit }
+.masthead button { background: none; color: inherit }
 .masthead button:hover { background: #ffffff22 }
 
 dialog { background: var(--paper); color: var(--ink) }

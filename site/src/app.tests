@@ -1,7 +1,7 @@
 import test_tabs { css, open_tab, wait }
-import ./onlooker { arrows, dance_through, spot_of, standing }
+import ./onlooker { Silence, arrows, dance_through, spot_of, standing }
 
-with test_tabs
+with test_tabs, Speaker = Silence {}
 
 test "the first dance is drawn with everyone in their starting place" {
   expect standing(open_tab("/"), :yard) == "Ada . . . . . . . Barnaby Ned"

@@ -1,11 +1,13 @@
 import test_tabs { css, open_tab, wait }
-import ./onlooker { arrows, dance_through, standing }
+import ./onlooker { Silence, arrows, dance_through, standing }
+import ./speaker { Speaker }
 
-with test_tabs
+with test_tabs, Speaker = Silence {}
 
 test "the card counts the calls and the couples, up to a win" {
   tab = open_tab("/")
   expect tab.texts(css("h3 b")) == ["4 calls left", "0 of 1"]
+  expect tab.is_visible("for 2 calls, without help")
   expect tab.texts(css(".couples li")) == ["Ned & Ada apart"] and tab.count(css(".ribbon")) == 0
   dance_through(tab, "AA")
   expect tab.texts(css("h3 b")) == ["2 calls left", "1 of 1"]

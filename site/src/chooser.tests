@@ -1,7 +1,8 @@
 import test_tabs { BrowserTab, css, open_tab, wait }
-import ./onlooker { dance_through, standing }
+import ./onlooker { Silence, dance_through, standing }
+import ./speaker { Speaker }
 
-with test_tabs
+with test_tabs, Speaker = Silence {}
 
 fn stars_listed(tab: BrowserTab, number: Int) -> Int {
   tab.count(css("dialog a[href='?dance={number}'] .earned"))

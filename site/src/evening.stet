@@ -1,6 +1,8 @@
 // The dance that's under way, and all that the player can do to it.
 import router
+import ./tune
 import ./advice { Advice, advise }
+import ./band
 import ./couples { are_side_by_side }
 import ./game { Game, Outcome }
 import ./motion { Motion }
@@ -26,6 +28,7 @@ pub var is_watching = false
 var shown_ring: Size? = none
 
 pub live plan = @listing.venue.plan()
+pub live melody = tune.compose(@listing.number, @game.dance.bars)
 pub live is_dancing = @game.outcome() == :dancing
 pub live is_still = @movement.is_still()
 
@@ -81,6 +84,16 @@ task animate {
   }
 }
 
+task play_ending {
+  restart on @shown_outcome
+
+  match @shown_outcome {
+    :dancing => return
+    :reunited => band.play_flourish()
+    :out_of_tune => band.play_sigh()
+  }
+}
+
 fn wants_motion() -> Bool { not Window.matches_media("(prefers-reduced-motion: reduce)") }
 
 pub fn aim_at(ring: Size) { @aimed_ring = ring }
@@ -100,6 +113,8 @@ pub fn call(ring: Size) {
 fn perform(ring: Size) {
   ruling = @game.call(ring) else return
   if wants_motion() { @movement.show_call(ruling) }
+  bar = @melody[@game.calls.size - 1]
+  if ruling.pulled is none { band.play_bar(bar) } else { band.play_stumble(bar) }
 }
 
 pub fn undo() {

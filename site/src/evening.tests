@@ -1,7 +1,8 @@
 import test_tabs { css, open_tab, wait }
-import ./onlooker { dance_through, standing }
+import ./onlooker { Silence, dance_through, standing }
+import ./speaker { Speaker }
 
-with test_tabs
+with test_tabs, Speaker = Silence {}
 
 test "following the hints wins, for one star" {
   tab = open_tab("/?dance=5")

@@ -3,6 +3,7 @@ import math { tau }
 import test_tabs { BrowserTab, css, wait }
 import ./geometry { Point }
 import ./guests { Couple }
+import ./speaker { Speaker, Tone }
 import ./venues { Venue }
 
 // Makes calls such as "ABB", and waits for the dancers after each.
@@ -57,4 +58,11 @@ pub fn arrows(tab: BrowserTab, ring: Str) -> Text {
   }
 
   ways.keys().join(" and ")
+}
+
+// Lets a test run in the simulated browser, which has no sound.
+pub data Silence {}
+
+pub Silence is Speaker {
+  fn play(self, _tone: Tone) {}
 }

@@ -1,3 +1,28 @@
-ol { display: grid; grid-template-columns: repeat(5, 1fr); row-gap: 0.3rem; margin: 0; padding: 0; list-style: none }
-li { position: relative; height: 2.9rem; margin: 0; border-right: 1px solid #8d7958 }
-.called { position: absolute; inset: 0; display: grid; place-items: center; font: 700 1.4rem var(--font-heading) }
+ol { display: grid; grid-template-columns: repeat(5, 1fr); margin: 0; padding: 0; list-style: none }
+li { position: relative; margin: 0 }
+li svg { display: block; width: 100%; height: 3.1rem; overflow: visible }
+.lines { fill: none; stroke: #a8936c; stroke-width: 0.8 }
+.notes { fill: var(--ink); stroke: var(--ink); transition: opacity 0.3s }
+.beam { stroke-width: 3 }
+.played .notes { opacity: 0.15 }
+
+.called {
+  position: absolute;
+  inset: 0.5rem 0 0;
+  display: grid;
+  place-items: center;
+  width: 1.75rem;
+  height: 1.75rem;
+  margin: auto;
+  border-radius: 50%;
+  background: var(--primary);
+  color: #fff;
+  font: 700 1.1rem var(--font-heading);
+}
+
+.par { display: flex; align-items: center; gap: 0.4rem; margin: 0.2rem 0 0; color: #6d5a3c; font-size: 0.85rem }
+
+@media (max-width: 860px) {
+  ol { grid-template-columns: none; grid-auto-flow: column; grid-auto-columns: minmax(0, 4rem) }
+  li svg { height: 2.3rem }
+}
