@@ -37,7 +37,6 @@ dialog > header h2 { margin: 0 auto 0 0; font-size: 1.7rem }
 dialog > header p { margin: 0 }
 
 main { display: grid; grid-template-columns: minmax(0, 1fr) 23rem; gap: 1rem; min-height: 0; padding: 0 1rem 1rem }
-.stage { display: grid; grid-template-rows: minmax(0, 1fr) auto; min-height: 0 }
 
 .dance-card {
   display: flex;
@@ -63,5 +62,4 @@ main { display: grid; grid-template-columns: minmax(0, 1fr) 23rem; gap: 1rem; mi
   .dance-card > * { margin-inline: 0.75rem }
   .dance-card > :is(.heading, .tune) { order: -1 }
   .dance-card > .couples { order: 1 }
-  .stage { height: min(100vw + 3rem, 60dvh); min-height: 20rem; background: var(--night) }
 }

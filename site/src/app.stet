@@ -4,6 +4,7 @@ import ./band
 import ./card
 import ./chooser { Chooser }
 import ./evening
+import ./scenery { Scenery }
 import ./speaker { Speaker, WebAudio }
 import ./stage { Caption, Stage }
 import ./stave { Stave }
@@ -13,7 +14,7 @@ with Speaker = WebAudio {}
 view Page() {
   var is_choosing = false
 
-  <div class="page light venue-{evening.listing.venue.name}">
+  <div class="page light">
     <title>"{evening.listing.title} · Two Left Feet"</title>
     <header class="masthead">
       <h1>"Two Left Feet"</h1>
@@ -31,7 +32,7 @@ view Page() {
       </button>
     </header>
     <main>
-      <div class="stage"><Stage/><Caption/></div>
+      <Scenery><Stage/><Caption/></Scenery>
       <div class="dance-card">
         <card.Heading/>
         <Stave/>

@@ -16,8 +16,8 @@
 .blush { stroke: #f0707080; stroke-width: 6 }
 .smile { fill: #8c2b35; stroke-width: 1.2 }
 
-.villager { --dress: #948b8c; --hair: #6f6566; --ink: #3d3339 }
-.villager .skin { fill: color-mix(in srgb, var(--skin) 50%, #948b8c) }
+.villager { --dress: #b0a6a2; --hair: #6f6566; --ink: #3d3339 }
+.villager .skin { fill: color-mix(in srgb, var(--skin) 50%, #b0a6a2) }
 
 .barnaby { --dress: var(--stumble) }
 .boots { fill: #ffd23f }
@@ -25,3 +25,8 @@
 .mop { fill: #e8752a }
 .eye-white { fill: #fff; stroke-width: 1.2 }
 .nose { fill: #ef6a5a; stroke-width: 1.2 }
+
+.fiddler { --dress: #3d6b63 }
+.fiddler .sleeves { fill: none; stroke: #e8dcc0 }
+.fiddle { fill: #c9752f }
+.horsehair { stroke: #fff0cf }

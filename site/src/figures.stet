@@ -79,6 +79,22 @@ view Barnaby() {
   </g>
 }
 
+pub view Fiddler() {
+  <g class="figure fiddler complexion-1">
+    <path class="trousers" d="M-13 16h26v15h5v6H3V25h-6v12h-15v-6h5z"/>
+    <path class="sleeves" d="M12-4l16 8 12-12"/>
+    <path class="clothes" d="M-12-13h24q7 2 7 10l2 25h-42l2-25q0-8 7-10z"/>
+    <Face is_happy={true}/>
+    <path class="clothes" d="M-17-31q0-14 17-14t16 11l8 4z"/>
+    <path class="fiddle" d="M4-8q0-9 10-7 4 3 7 0 9-2 10 5h16v4H31q-1 7-10 5-3-3-7 0Q4 1 4-8z"/>
+    <g class="bow">
+      <path class="sleeves" d="M-14-4l4 14 19 1"/>
+      <path class="horsehair" d="M9 15l18-42"/>
+      <circle class="skin" cx="11" cy="10" r="4"/>
+    </g>
+  </g>
+}
+
 view Arms(is_raised: Bool) {
   hand_y = if is_raised { -14 } else { 7 }
 
