@@ -17,31 +17,31 @@ pub fn numbered(number: Int) -> Listing? {
 }
 
 // A start has one letter for each place, as `read_start` explains.
-table Recorded   | title: Str              | venue: Venue | start: Str                  | solution: Str {
-  first_steps    | "First Steps"           | :yard        | "s.......!S"                | "AA"
-  enter_barnaby  | "Enter Barnaby"         | :yard        | ".S..s..!.."                | "BB"
-  mind_your_toes | "Mind Your Toes"        | :yard        | "hSHs..!..."                | "ABB"
-  last_orders    | "Last Orders"           | :yard        | ".HsUhSu!.."                | "BBBAA"
-  three_sheaves  | "Three Sheaves"         | :barn        | "....d.!D....."             | "BAC"
-  owl            | "Owl in the Rafters"    | :barn        | ".!Lm.....M..l"             | "ACB"
-  hay            | "Hay in His Boots"      | :barn        | "H!m.......hM."             | "BCAB"
-  threshers      | "The Thresher’s Reel"   | :barn        | "S.Ls.Hh...!l."             | "CCCAB"
-  kettle         | "Put the Kettle On"     | :kitchen     | "sD..!.d.S"                 | "AB"
-  spilt_milk     | "Spilt Milk"            | :kitchen     | "L..d.lD.!"                 | "DCB"
-  cooks          | "Too Many Cooks"        | :kitchen     | ".hsDSd.!H"                 | "DDCA"
-  china          | "The Best China"        | :kitchen     | "smLdDSl!M"                 | "DCDDA"
-  windfall       | "Windfall"              | :orchard     | ".....m..!M...."            | "BABA"
-  cider          | "The Cider Press"       | :orchard     | "....m!..D...Md"            | "ABBAA"
-  wasp           | "Wasp in the Waistcoat" | :orchard     | "H.U.u...hM!..m"            | "BBABBB"
-  apple_cart     | "Upset the Apple Cart"  | :orchard     | "h..M.sHm!LS..l"            | "BAABBAAB"
-  maypole        | "Round the Maypole"     | :green       | ".!..Udu........D"          | "DAB"
-  goose          | "Wild Goose Chase"      | :green       | ".sD.Sd...!......"          | "BDAD"
-  duck_pond      | "Into the Duck Pond"    | :green       | ".h.L.H...Dl..!.d"          | "DBDCD"
-  vicar          | "The Vicar’s Despair"   | :green       | "S..msl.D!UdL.Mu."          | "ACDDAB"
-  lanterns       | "Light the Lanterns"    | :hall        | "D..S......s..d.....!....." | "DBC"
-  squire         | "The Squire’s Bunion"   | :hall        | "....Dud.....US......!s..." | "ADDB"
-  harvest_home   | "Harvest Home"          | :hall        | "LD.M.......m.l!....d.Ss.." | "DCBDA"
-  two_left_feet  | "Two Left Feet"         | :hall        | "u.s.lUh.....HSLD..dMm!..." | "BDCACDA"
+table Recorded   | title: Str              | venue: Venue | start: Str                 | solution: Str {
+  first_steps    | "First Steps"           | :yard        | "s.......!S"               | "AA"
+  enter_barnaby  | "Enter Barnaby"         | :yard        | ".S..s..!.."               | "BB"
+  mind_your_toes | "Mind Your Toes"        | :yard        | "hSHs..!..."               | "ABB"
+  last_orders    | "Last Orders"           | :yard        | ".HsUhSu!.."               | "BBBAA"
+  three_sheaves  | "Three Sheaves"         | :barn        | "....d.!D....."            | "BAC"
+  owl            | "Owl in the Rafters"    | :barn        | ".!Lm.....M..l"            | "ACB"
+  hay            | "Hay in His Boots"      | :barn        | "H!m.......hM."            | "BCAB"
+  threshers      | "The Thresher’s Reel"   | :barn        | "S.Ls.Hh...!l."            | "CCCAB"
+  kettle         | "Put the Kettle On"     | :kitchen     | "sD..!.d.S"                | "AB"
+  spilt_milk     | "Spilt Milk"            | :kitchen     | "L..d.lD.!"                | "DCB"
+  cooks          | "Too Many Cooks"        | :kitchen     | ".hsDSd.!H"                | "DDCA"
+  china          | "The Best China"        | :kitchen     | "smLdDSl!M"                | "DCDDA"
+  windfall       | "Windfall"              | :orchard     | "..l.!......L.."           | "AABB"
+  cider          | "The Cider Press"       | :orchard     | "....!U..u.d.D."           | "ABBAB"
+  wasp           | "Wasp in the Waistcoat" | :orchard     | "....!.L.l.DmdM"           | "ABBBAB"
+  apple_cart     | "Upset the Apple Cart"  | :orchard     | "smh.H..MDSd..!"           | "BBABBBBB"
+  maypole        | "Round the Maypole"     | :green       | ".!..Udu........D"         | "DAB"
+  goose          | "Wild Goose Chase"      | :green       | ".sD.Sd...!......"         | "BDAD"
+  duck_pond      | "Into the Duck Pond"    | :green       | ".h.L.H...Dl..!.d"         | "DBDCD"
+  vicar          | "The Vicar’s Despair"   | :green       | "S..msl.D!UdL.Mu."         | "ACDDAB"
+  lanterns       | "Light the Lanterns"    | :hall        | "...h.......uHU..!......." | "ABC"
+  squire         | "The Squire’s Bunion"   | :hall        | "...h.l......H....DL!d..." | "ABDA"
+  harvest_home   | "Harvest Home"          | :hall        | "ul.LSM.m..........s!...U" | "BDDAD"
+  two_left_feet  | "Two Left Feet"         | :hall        | "..SD..d.Ms.LHlmh.u.!.U.." | "DCBADBC"
 }
 
 pub const listings: List<Listing> = Recorded.all.map(recorded => recorded.listing())

@@ -1,5 +1,6 @@
 // The village's dance floors. Each is drawn as equal circles with evenly spaced places, and its
 // rules come from that drawing: where two circles put a place on the same spot, they share it.
+import math { tau }
 import ./floor { Floor, Ring }
 import ./geometry { Circle, Point }
 
@@ -8,22 +9,21 @@ pub table Venue | title: Str          | ring_size: Size | radius: F64 | first_an
   yard          | "The Inn Yard"      | 6               | 140.0       | -90.0
   barn          | "The Tithe Barn"    | 6               | 140.0       | -90.0
   kitchen       | "The Farm Kitchen"  | 4               | 135.0       | -135.0
-  orchard       | "The Orchard"       | 8               | 165.0       | -90.0
+  orchard       | "The Orchard"       | 8               | 155.0       | -112.5
   green         | "The Village Green" | 6               | 140.0       | 180.0
-  hall          | "The Harvest Hall"  | 8               | 165.0       | -90.0
+  hall          | "The Harvest Hall"  | 8               | 155.0       | -112.5
 }
 
 // The circles' centers, in radii. They go round in order, so that the next ring is always a
 // neighbor, even after the last.
 fn Venue.centers(self) -> List<(F64, F64)> {
-  hexagon = F64(0.75).sqrt()
-  square = F64(0.5).sqrt()
+  // Two rings share two neighboring places when their centers are twice this far apart.
+  reach = (tau / 2.0 / F64(@ring_size)).cos()
   match self {
-    :yard => [(-hexagon, 0.0), (hexagon, 0.0)]
-    :barn => [(-hexagon, -0.5), (hexagon, -0.5), (0.0, 1.0)]
-    :orchard => [(-square, 0.0), (square, 0.0)]
-    :green => [(-1.5, 0.0), (0.0, -hexagon), (1.5, 0.0), (0.0, hexagon)]
-    :kitchen | :hall => [(-square, -square), (square, -square), (square, square), (-square, square)]
+    :yard | :orchard => [(-reach, 0.0), (reach, 0.0)]
+    :barn => [(-reach, -0.5), (reach, -0.5), (0.0, 1.0)]
+    :green => [(-1.5, 0.0), (0.0, -reach), (1.5, 0.0), (0.0, reach)]
+    :kitchen | :hall => [(-reach, -reach), (reach, -reach), (reach, reach), (-reach, reach)]
   }
 }
 
@@ -58,15 +58,10 @@ fn place_at(edit spots: List<Point>, spot: Point) -> Size {
   spots.size - 1
 }
 
-// Where a ring's button goes. If other rings reach far into it, that's a little away from them.
+// Where a ring's button goes. The kitchen's rings reach so far into each other that it has to
+// move a little away from the others.
 pub fn Plan.hub(self, ring: Size) -> Point {
-  outward = match @venue {
-    :yard | :barn | :green => 1.0
-    :kitchen => 1.15
-    :orchard | :hall => 1.28
-  }
-
-  Point {}.toward(@circles[ring].center, outward)
+  Point {}.toward(@circles[ring].center, if @venue == :kitchen { 1.15 } else { 1.0 })
 }
 
 // The part of the plane that has the circles, and the dancers who stand on them.

@@ -1,5 +1,5 @@
 test "each floor has the places that its circles make" {
-  expect Venue.all.map(venue => venue.plan().spots.size) == [10, 13, 9, 14, 16, 25]
+  expect Venue.all.map(venue => venue.plan().spots.size) == [10, 13, 9, 14, 16, 24]
   expect Venue.yard.plan().floor.rings
     == [Ring { places: [0, 1, 2, 3, 4, 5] }, Ring { places: [6, 7, 8, 9, 2, 1] }]
 }
@@ -31,6 +31,21 @@ test "a spot that's drawn on a circle is in its ring, and no two spots are cramp
     for index, circle in plan.circles {
       is_on_circle = (spot.distance_to(circle.center) - circle.radius).abs() < 30.0
       expect is_on_circle == plan.floor.rings[index].places.has(place)
+    }
+  }
+}
+
+test "two dancers who look side by side are, and the rest stand well apart" (venue: Venue) {
+  plan = venue.plan()
+  step = plan.spots[0].distance_to(plan.spots[1])
+  for place, spot in plan.spots {
+    for other in 0..place {
+      are_neighbors = plan.floor.rings.any(
+        ring => ring.places.find(place) is some(at)
+          and (ring.place_beside(at, :clockwise) == other
+            or ring.place_beside(at, :anticlockwise) == other)
+      )
+      expect are_neighbors == (spot.distance_to(plan.spots[other]) < 1.4 * step)
     }
   }
 }
