@@ -41,7 +41,7 @@ main { display: grid; grid-template-columns: minmax(0, 1fr) 23rem; gap: 1rem; mi
 .dance-card {
   display: flex;
   flex-direction: column;
-  gap: 1rem;
+  gap: clamp(0.5rem, 5dvh - 1.6rem, 1.3rem);
   padding: 1.3rem 1.4rem;
   overflow-y: auto;
   border-radius: 14px;

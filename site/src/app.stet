@@ -4,6 +4,8 @@ import ./band
 import ./card
 import ./chooser { Chooser }
 import ./evening
+import ./help { Help }
+import ./keys
 import ./scenery { Scenery }
 import ./speaker { Speaker, WebAudio }
 import ./stage { Caption, Stage }
@@ -11,37 +13,52 @@ import ./stave { Stave }
 
 with Speaker = WebAudio {}
 
-view Page() {
-  var is_choosing = false
+type Sheet = program | help
 
-  <div class="page light">
+var open_sheet: Sheet? = none
+
+view Page() {
+  <div class="page light" on.keydown={keys.press(event)}>
     <title>"{evening.listing.title} · Two Left Feet"</title>
-    <header class="masthead">
-      <h1>"Two Left Feet"</h1>
-      <button class="ghost" on.click={@is_choosing = true}>
-        <Icon name={icons.scroll_text}/>"Program"
-      </button>
-      <button
-        class="ghost icon"
-        aria-label="Music"
-        aria-pressed={not band.is_muted}
-        data-tip={if band.is_muted { "Turn the music on" } else { "Turn the music off" }}
-        on.click={band.toggle_mute()}
-      >
-        <Icon name={if band.is_muted { icons.volume_x } else { icons.volume_2 }}/>
-      </button>
-    </header>
+    <Masthead/>
     <main>
       <Scenery><Stage/><Caption/></Scenery>
       <div class="dance-card">
         <card.Heading/>
         <Stave/>
         <card.Couples/>
-        <card.Message/>
         <card.Controls/>
+        <card.Message/>
       </div>
     </main>
     <tooltips.Tooltips/>
-    if @is_choosing { <Chooser on.close={@is_choosing = false}/> }
+    if @open_sheet == :program { <Chooser on.close={@open_sheet = none}/> }
+    if @open_sheet == :help { <Help on.close={@open_sheet = none}/> }
   </div>
+}
+
+view Masthead() {
+  <header class="masthead">
+    <h1>"Two Left Feet"</h1>
+    <button class="ghost" on.click={@open_sheet = :program}>
+      <Icon name={icons.scroll_text}/>"Program"
+    </button>
+    <button
+      class="ghost icon"
+      aria-label="How to play"
+      data-tip="How to play"
+      on.click={@open_sheet = :help}
+    >
+      <Icon name={icons.circle_question_mark}/>
+    </button>
+    <button
+      class="ghost icon"
+      aria-label="Music"
+      aria-pressed={not band.is_muted}
+      data-tip={if band.is_muted { "Turn the music on" } else { "Turn the music off" }}
+      on.click={band.toggle_mute()}
+    >
+      <Icon name={if band.is_muted { icons.volume_x } else { icons.volume_2 }}/>
+    </button>
+  </header>
 }

@@ -1,5 +1,6 @@
 // The dance card beside the floor, which says how the dance is going.
 import icons { Icon }
+import ./help { Rules }
 import ./program
 import ./rating { Rating }
 import ./words
@@ -50,7 +51,7 @@ pub view Message() {
       <p>{words.describe_advice(advice)}</p>
     } else {
       match evening.shown_outcome {
-        :dancing => <p>"Get every couple side by side before the tune ends."</p>
+        :dancing => <Rules/>
         :reunited => <Victory/>
         :out_of_tune => {
           <h3>"The tune is over"</h3>

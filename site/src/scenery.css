@@ -14,7 +14,7 @@
   background: url(../scenery/bunting.svg) center / auto 100% repeat-x, var(--skyline) center / auto 100% repeat-x;
   box-shadow: 0 3px 14px #0009, inset 0 -3px #0005;
 }
-.backdrop svg { position: relative; top: 42%; left: 4%; display: block; height: 72%; overflow: visible }
+.backdrop svg { position: relative; top: 58%; left: 1.5%; display: block; height: 72%; overflow: visible }
 
 .venue-yard {
   --skyline: url(../scenery/yard.svg);

@@ -1,0 +1,35 @@
+// The keyboard's shortcuts.
+import widgets/shortcuts { Command }
+import ./band
+import ./evening
+import ./venues { ring_name }
+
+pub type Action = call(Size) | undo | start_over | hint | music
+
+var listener = shortcuts.Listener()
+
+live ring_commands = List.filled_by(evening.plan.circles.size, ring => Command {
+  id: Action.call(ring),
+  label: "Call ring {ring_name(ring)}",
+  keys: ring_name(ring).lower_ascii(),
+})
+
+pub live commands = @ring_commands + [
+  Command { id: Action.undo, label: "Undo", keys: "z" },
+  Command { id: Action.start_over, label: "Start over", keys: "r" },
+  Command { id: Action.hint, label: "Hint", keys: "h" },
+  Command { id: Action.music, label: "Music on or off", keys: "m" },
+]
+
+pub fn press(key: KeyEvent) {
+  // A key that's held down would use up the whole tune.
+  if key.repeat { return }
+  chosen = @listener.press(key, @commands) else return
+  match chosen {
+    :call(ring) => evening.call(ring)
+    :undo => evening.undo()
+    :start_over => evening.start_over()
+    :hint => evening.ask_for_hint()
+    :music => band.toggle_mute()
+  }
+}

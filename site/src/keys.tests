@@ -1,0 +1,36 @@
+import test_tabs { css, open_tab, wait }
+import ./onlooker { Silence, standing }
+import ./speaker { Speaker }
+
+with test_tabs, Speaker = Silence {}
+
+test "keys call, undo, hint, start over and mute, and a ring that isn't there can't be called" {
+  tab = open_tab("/?dance=1")
+  for key in ["a", "c", "b", "z"] { tab.press(key) }
+  wait(3s)
+  expect standing(tab, :yard) == ". Ada . . . . . . Barnaby Ned" and tab.is_visible("3 calls left")
+  tab.press("h")
+  expect tab.is_visible("Call A. You’re 1 call from home.")
+  tab.press("r")
+  expect tab.is_visible("4 calls left")
+  tab.press("m")
+  expect tab.attribute("Music", "aria-pressed") == "false"
+}
+
+test "a key that's held makes one call" {
+  tab = open_tab("/?dance=1")
+  tab.key_down("b")
+  for _ in 0..2 { tab.key_repeat("b") }
+  expect tab.is_visible("3 calls left")
+}
+
+test "the help lists this floor's keys, which do nothing until it's closed" {
+  tab = open_tab("/?dance=5")
+  tab.click("How to play")
+  expect tab.texts(css("dialog dt"))[..4] == ["Call ring A", "Call ring B", "Call ring C", "Undo"]
+  tab.press("a")
+  tab.press("escape")
+  expect tab.is_visible("5 calls left")
+  tab.press("a")
+  expect tab.is_visible("4 calls left")
+}
