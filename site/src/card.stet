@@ -1,16 +1,16 @@
 // The dance card beside the floor, which says how the dance is going.
 import icons { Icon }
 import ./help { Rules }
-import ./program
 import ./rating { Rating }
 import ./words
+import ./address
 import ./evening
 import ./figures { Figure }
 import ./guests { Couple }
 
 pub view Heading() {
   <hgroup class="heading">
-    <p>"No. {evening.listing.number} · {evening.listing.venue.title}"</p>
+    <p>{words.describe_listing(evening.listing)}</p>
     <h2>{evening.listing.title}</h2>
   </hgroup>
 }
@@ -65,10 +65,18 @@ pub view Message() {
 view Victory() {
   <h3>"Reunited!" <Rating stars={evening.stars}/></h3>
   <p>{words.describe_win(evening.game, evening.was_helped)}</p>
-  if program.numbered(evening.listing.number + 1) is some(next) {
+  if evening.listing.next() is some(next) {
     <a class="button primary" href={next.address()} autofocus>
       "Next dance"<Icon name={icons.arrow_right}/>
     </a>
+  } else {
+    <button
+      class="button primary"
+      autofocus
+      on.click={address.go_to_encore(evening.listing.number())}
+    >
+      "Encore!"<Icon name={icons.dices}/>
+    </button>
   }
 }
 

@@ -8,3 +8,5 @@ a:hover { background: #f2e3c3 }
 a[aria-current] { background: #ffe08a; font-weight: 700 }
 .place { width: 1.2rem; color: #75603f; text-align: right }
 .title { flex: 1 }
+footer { display: flex; flex-wrap: wrap; align-items: center; justify-content: flex-end; gap: 0.5rem 1rem }
+footer p { margin: 0 }

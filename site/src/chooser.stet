@@ -1,6 +1,7 @@
 // The program, from which any dance can be chosen.
 import icons { Icon }
 import widgets/dialog
+import ./address
 import ./evening
 import ./program { Listing, listings }
 import ./rating { Rating }
@@ -20,17 +21,29 @@ pub view Chooser(on.close) {
       for venue in Venue.all {
         <div>
           <h3><Sketch venue={venue}/>{venue.title}</h3>
-          for listing in listings if listing.venue == venue key listing.id {
+          for listing in listings if listing.venue == venue key listing.number() {
             <Entry listing={listing} on.choose={on.close()}/>
           }
         </div>
       }
     </div>
+    <footer>
+      <p>"Still on your feet? The fiddler can make one up."</p>
+      <button
+        class="primary"
+        on.click={
+          address.go_to_encore(evening.listing.number())
+          on.close()
+        }
+      >
+        <Icon name={icons.dices}/>"Play an encore"
+      </button>
+    </footer>
   </dialog.Dialog>
 }
 
 view Entry(listing: Listing, on.choose) {
-  is_current = listing.id == evening.listing.id
+  is_current = listing.billing == evening.listing.billing
 
   <a
     href={listing.address()}
@@ -38,7 +51,7 @@ view Entry(listing: Listing, on.choose) {
     autofocus={is_current}
     on.click={on.choose()}
   >
-    <span class="place">{listing.number}</span>
+    <span class="place">{listing.number()}</span>
     <span class="title">{listing.title}</span>
     <Rating stars={scorebook.stars(listing)}/>
   </a>

@@ -1,4 +1,6 @@
 import test_tabs { BrowserTab, css, open_tab, wait }
+import ./encores { encore }
+import ./venues { ring_name }
 import ./onlooker { Silence, dance_through, standing }
 import ./speaker { Speaker }
 
@@ -61,7 +63,9 @@ test "choosing a smaller floor in the middle of a step starts it cleanly, and Ba
 }
 
 test "an address that names no dance opens the first" {
-  tab = open_tab(each("/?dance=0", "/?dance=25", "/?dance=jig", "/?dance=-9223372036854775808"))
+  tab = open_tab(
+    each("/?dance=0", "/?dance=25", "/?dance=jig", "/?encore=1000", "/?dance=-9223372036854775808")
+  )
   expect tab.is_visible("First Steps") and tab.address() == "/?dance=1"
 }
 
@@ -72,4 +76,26 @@ test "saved stars that can't be read don't stop the dancing" {
   dance_through(tab, "AA")
   tab.click("Program")
   expect tab.is_visible("3 of 72 stars")
+}
+
+test "an encore is the same for whoever opens its address" {
+  tab = open_tab("/")
+  tab.click("Program")
+  tab.click("Play an encore")
+  number = tab.address().strip_prefix("/?encore=")?.to_int() else panic("it isn't an encore")
+  venue = encore(number)?.venue else panic("it wasn't made")
+  expect tab.is_visible("Encore {number} · {venue.title}")
+  expect standing(open_tab(tab.address(), browser: "friend"), venue) == standing(tab, venue)
+}
+
+test "winning an encore or the last dance leads to an encore, and only the last dance's stars count" {
+  (path, listing, total) =
+    each(("/?encore=7", encore(7), 0), ("/?dance=24", program.numbered(24), 3))
+  tab = open_tab(path)
+  dance_through(tab, (listing?.dance.solution else []).map(ring => ring_name(ring)).join(""))
+  expect tab.count(css(".message .earned")) == 3
+  tab.click("Encore!")
+  expect tab.address().starts_with("/?encore=") and tab.address() != path
+  tab.click("Program")
+  expect tab.is_visible("{total} of 72 stars")
 }

@@ -1,16 +1,15 @@
 // The dance that's under way, and all that the player can do to it.
 import router
 import ./tune
+import ./address
 import ./advice { Advice, advise }
 import ./band
-import ./couples { are_side_by_side }
 import ./game { Game, Outcome }
 import ./motion { Motion }
-import ./program { Listing }
 import ./progress { stars_for }
 import ./scorebook
 
-pub var listing = listing_at_address()
+pub var listing = address.listing()
 pub var game = Game(@listing.dance)
 pub var movement = Motion {}
 
@@ -28,19 +27,15 @@ pub var is_watching = false
 var shown_ring: Size? = none
 
 pub live plan = @listing.venue.plan()
-pub live melody = tune.compose(@listing.number, @game.dance.bars)
+pub live melody = tune.compose(@listing.number(), @game.dance.bars)
 pub live is_dancing = @game.outcome() == :dancing
 pub live is_still = @movement.is_still()
 
-live origin = @movement.origin(@game.dance.floor, @game.dancers())
-pub live poses = @movement.poses(@plan, @origin)
+pub live poses = @movement.poses(@plan, @game)
 
 // Good news and bad both wait until the dancers have arrived.
 pub live shown_outcome = if @is_still { @game.outcome() } else { Outcome.dancing }
-
-pub live joined_couples = @game.dance.couples().filter(
-  couple => @game.is_together(couple) and are_side_by_side(@game.dance.floor, @origin, couple)
-)
+pub live joined_couples = @movement.joined_couples(@game)
 
 // What would happen if the ring that's aimed at were called.
 live previewed_ring = if @is_watching { @shown_ring } else { @aimed_ring }
@@ -54,19 +49,10 @@ pub live preview = if @previewed_ring is some(ring) and @is_dancing and @is_stil
 pub live stars = if @is_watching { 0 } else { stars_for(@game, @was_helped) }
 pub live can_hint = @game.outcome() != :reunited
 
-// An address that names no dance leads to the first that's still to be won.
-fn listing_at_address() -> Listing {
-  if router.query("dance")?.to_int() is some(number) and program.numbered(number) is some(found) {
-    return found
-  }
-
-  scorebook.first_unfinished()
-}
-
 task follow_address {
   restart on router.url
 
-  @listing = listing_at_address()
+  @listing = address.listing()
   @aimed_ring = none
   @was_helped = false
   start_over()
@@ -107,7 +93,7 @@ pub fn call(ring: Size) {
   take_over()
   @advice = none
   perform(ring)
-  if @stars > 0 { scorebook.award(@listing.id, @stars) }
+  if @stars > 0 { scorebook.award(@listing, @stars) }
 }
 
 fn perform(ring: Size) {

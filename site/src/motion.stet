@@ -2,9 +2,10 @@
 // out backwards from the game, so however fast the calls come, it ends where the game is.
 import math { tau }
 import ./calls { Ruling, Turn, after_turn }
-import ./floor { Floor }
+import ./couples { are_side_by_side }
+import ./game { Game }
 import ./geometry { Point }
-import ./guests { Dancer }
+import ./guests { Couple, Dancer }
 import ./venues { Plan }
 
 pub const seconds_per_turn = 0.48
@@ -43,18 +44,30 @@ pub fn Motion.advance(edit self, seconds: F64) {
   }
 }
 
-// Where everyone stood as the turn that's being shown began, given where they all end up.
-pub fn Motion.origin(self, floor: Floor, destination: [Dancer]) -> List<Dancer> {
-  require destination.size == floor.place_count
-  require @pending.all(turn => turn.ring < floor.rings.size)
+// Where everyone stood as the turn that's being shown began.
+fn Motion.origin(self, game: Game) -> List<Dancer> {
+  require @pending.all(turn => turn.ring < game.dance.floor.rings.size)
+  claim result.size == game.dance.floor.place_count
 
-  var dancers: List<Dancer> = destination
-  for turn in reverse @pending { dancers = after_turn(floor, dancers, reversed(turn)) }
+  var dancers = game.dancers()
+  for turn in reverse @pending {
+    dancers = after_turn(game.dance.floor, dancers, reversed(turn))
+  }
+
   dancers
 }
 
+// A couple let go as soon as a call parts them, and only join once they've arrived.
+pub fn Motion.joined_couples(self, game: Game) -> List<Couple> {
+  origin = @origin(game)
+  game.dance.couples().filter(
+    couple => game.is_together(couple) and are_side_by_side(game.dance.floor, origin, couple)
+  )
+}
+
 // The poses are in order of name, which stays the same as the dancers move.
-pub fn Motion.poses(self, plan: Plan, origin: [Dancer]) -> List<Pose> {
+pub fn Motion.poses(self, plan: Plan, game: Game) -> List<Pose> {
+  origin = @origin(game)
   var poses =
     List.filled_by(origin.size, place => Pose { dancer: origin[place], spot: plan.spots[place] })
   if @pending.first() is some(turn) {

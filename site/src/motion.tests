@@ -1,4 +1,3 @@
-import ./game { Game }
 import ./program { listings }
 
 type Ring = Int where 0 <= it < 4
@@ -9,7 +8,7 @@ test "nobody jumps, however calls and undos are timed" (events: List<Event>) {
   listing = listings[19]
   plan = listing.venue.plan()
   var game = Game(listing.dance), motion = Motion {}
-  var drawn = motion.poses(plan, game.dancers())
+  var drawn = motion.poses(plan, game)
   for event in events + [:frames(255)] {
     var frames = 0
     match event {
@@ -21,7 +20,7 @@ test "nobody jumps, however calls and undos are timed" (events: List<Event>) {
     for _ in 0..=frames {
       // Each frame shows a tenth of a turn, which is under 25 along the floor.
       motion.advance(seconds_per_turn / 10.0 / F64(max(motion.pending.size - 1, 1)))
-      poses = motion.poses(plan, motion.origin(plan.floor, game.dancers()))
+      poses = motion.poses(plan, game)
       for at, pose in poses { expect pose.spot.distance_to(drawn[at].spot) < 25.0 }
       drawn = poses
       if motion.is_still() { break }

@@ -7,13 +7,29 @@ import ./venues { Venue }
 // Each tune has this many bars more than the shortest solution needs.
 pub const spare_bars = 2
 
-// A dance as it's announced. Stars are saved by `id`, so the program can be put in another order.
-pub data Listing { id: Text, number: Int, title: Text, venue: Venue, dance: Dance }
+// Stars are saved by a recorded dance's `id`, so the program can be put in another order.
+pub type Billing = recorded(number: Int, id: Text) | encore(number: Int)
 
-pub fn Listing.address(self) -> Href { "?dance={@number}" }
+// A dance as it's announced.
+pub data Listing { billing: Billing, title: Text, venue: Venue, dance: Dance }
+
+pub fn Listing.number(self) -> Int {
+  match @billing {
+    :recorded(number, _) | :encore(number) => number
+  }
+}
+
+pub fn Listing.address(self) -> Href {
+  if @billing is :encore(number) { "?encore={number}" } else { "?dance={@number()}" }
+}
+
+// The recorded dance that follows this one.
+pub fn Listing.next(self) -> Listing? {
+  if @billing is :recorded(number, _) { numbered(number + 1) } else { none }
+}
 
 pub fn numbered(number: Int) -> Listing? {
-  listings.first_where(listing => listing.number == number)
+  listings.first_where(listing => listing.number() == number)
 }
 
 // A start has one letter for each place, as `read_start` explains.
@@ -51,7 +67,7 @@ fn Recorded.listing(self) -> Listing {
   floor = @venue.plan().floor
   dance = Dance.checked(floor, read_start(@start), solution.size + spare_bars, solution)
     else panic("{@title} can't be danced as it's recorded")
-  Listing { id: @name, number: Int(self) + 1, title: @title, venue: @venue, dance }
+  Listing { billing: :recorded(Int(self) + 1, @name), title: @title, venue: @venue, dance }
 }
 
 // "!" is the clumsy guest and "." is a villager. A couple share a letter, of which the lead has the

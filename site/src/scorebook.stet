@@ -7,9 +7,14 @@ live saved = storage.slot("two-left-feet.progress", Progress {})
 
 pub live total = listings.sum(listing => stars(listing))
 
-pub fn stars(listing: Listing) -> Stars { @saved.value.stars(listing.id) }
+pub fn stars(listing: Listing) -> Stars {
+  if listing.billing is :recorded(_, id) { @saved.value.stars(id) } else { 0 }
+}
 
-pub fn award(id: Str, earned: Stars) { @saved.change(it => it.award(id, earned)) }
+// An encore's stars aren't kept.
+pub fn award(listing: Listing, earned: Stars) {
+  if listing.billing is :recorded(_, id) { @saved.change(it => it.award(id, earned)) }
+}
 
 // The first dance that hasn't been won, or else the first of all.
 pub fn first_unfinished() -> Listing {

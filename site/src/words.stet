@@ -2,7 +2,15 @@
 import ./advice { Advice }
 import ./calls { Ruling }
 import ./game { Game }
+import ./program { Listing }
 import ./venues { ring_name }
+
+pub fn describe_listing(listing: Listing) -> Text {
+  match listing.billing {
+    :recorded(number, _) => "No. {number} · {listing.venue.title}"
+    :encore(number) => "Encore {number} · {listing.venue.title}"
+  }
+}
 
 pub fn describe_ruling(ruling: Ruling) -> Text {
   called = "{ring_name(ruling.called.ring)} steps {ruling.called.way.name}"

@@ -1,0 +1,23 @@
+// The page's address says which dance is on, as `?dance=7` or `?encore=300`.
+import router
+import ./encores { encore, encore_count }
+import ./program { Listing }
+import ./scorebook
+
+fn number_given(name: Str) -> Int? { router.query(name)?.to_int() }
+
+// An address that names no dance leads to the first that's still to be won.
+pub fn listing() -> Listing {
+  if number_given("dance") is some(number) and program.numbered(number) is some(found) {
+    return found
+  }
+
+  if number_given("encore") is some(number) and encore(number) is some(made) { return made }
+  scorebook.first_unfinished()
+}
+
+// Picks any encore but the one with this number, since going to the same address would do nothing.
+pub fn go_to_encore(other_than: Int) {
+  number = (other_than + Random.below(encore_count - 1)) % encore_count + 1
+  router.push("?encore={number}")
+}
