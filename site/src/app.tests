@@ -1,4 +1,4 @@
-import test_tabs { css, open_tab, wait }
+import test_tabs { css, open_blank_tab, open_tab, wait }
 import ./onlooker { Silence, arrows, dance_through, spot_of, standing }
 
 with test_tabs, Speaker = Silence {}
@@ -72,4 +72,29 @@ test "for someone who asks for less motion, the dancers arrive at once" {
   tab.set_reduced_motion(true)
   tab.click("Call A")
   expect standing(tab, :yard) == ". Ada . . . . . . Barnaby Ned"
+}
+
+test "a tap makes its call, and leaves no preview behind" {
+  set_time_limit(60s)
+  tab = open_blank_tab()
+  tab.add_touch_screen()
+  tab.visit("/")
+  tab.tap("Call A")
+  wait(1s)
+  expect standing(tab, :yard) == ". Ada . . . . . . Barnaby Ned"
+  expect tab.is_visible("Press a letter to call its ring.")
+}
+
+test "the widest floor and the longest tune fit a small phone" {
+  set_time_limit(60s)
+  tab = open_tab(each("/?dance=16", "/?dance=20"))
+  tab.resize(320, 640)
+  expect not tab.overflows_horizontally(css("html"))
+}
+
+test "clicking about at random breaks nothing" {
+  set_time_limit(120s)
+  tab = open_tab("/?dance=11")
+  tab.run_random_steps(80)
+  expect tab.is_visible("Two Left Feet")
 }

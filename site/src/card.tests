@@ -42,3 +42,16 @@ test "undoing and starting over put the dancers back" {
   tab.click("Start over")
   expect standing(tab, :yard) == "Ada . . . . . . . Barnaby Ned" and tab.is_visible("4 calls left")
 }
+
+test "only the couples who are side by side are counted, and only once they've arrived" {
+  tab = open_tab("/?dance=3")
+  expect standing(tab, :yard) == "Rose Ned Tom Ada . . Barnaby . . ."
+  tab.click("Call B")
+  wait(200ms)
+  expect tab.is_visible("0 of 2")
+  wait(1s)
+  expect standing(tab, :yard) == "Barnaby Ned Ada . . Rose . . . Tom" and tab.is_visible("1 of 2")
+  expect tab.texts(css(".couples li")) == ["Ned & Ada together", "Tom & Rose apart"]
+  expect tab.count(css(".ribbon.couple-star")) == 1 and tab.count(css(".ribbon")) == 1
+  expect tab.count(css(".floor .happy")) == 2 and not tab.is_visible("Reunited!")
+}

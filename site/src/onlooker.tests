@@ -10,7 +10,7 @@ import ./venues { Venue }
 pub fn dance_through(tab: BrowserTab, calls: Str) {
   for ring in calls.chars {
     tab.click("Call {ring}")
-    wait(1100ms)
+    wait(1300ms)
   }
 }
 
