@@ -25,7 +25,7 @@
 
 h1, h2, h3 { font-family: var(--font-heading) }
 
-.page { background: var(--night); display: grid; grid-template-rows: auto minmax(0, 1fr); height: 100dvh; min-height: 600px }
+.page { background: var(--night); display: grid; grid-template-rows: auto minmax(0, 1fr); height: 100dvh; min-height: 300px }
 .masthead { display: flex; align-items: center; gap: 0.5rem; padding: 0.6rem 1.25rem; color: var(--chalk) }
 .masthead h1 { margin: 0 auto 0 0; font-size: 1.7rem; font-style: italic; white-space: nowrap }
 .masthead button { background: none; color: inherit }
@@ -36,7 +36,7 @@ dialog > header { display: flex; align-items: center; gap: 0.75rem }
 dialog > header h2 { margin: 0 auto 0 0; font-size: 1.7rem }
 dialog > header p { margin: 0 }
 
-main { display: grid; grid-template-columns: minmax(0, 1fr) 23rem; gap: 1rem; min-height: 0; padding: 0 1rem 1rem }
+main { display: grid; grid-template-columns: minmax(0, 1fr) min(23rem, 42vw); gap: 1rem; min-height: 0; padding: 0 1rem 1rem }
 
 .dance-card {
   display: flex;
@@ -52,8 +52,8 @@ main { display: grid; grid-template-columns: minmax(0, 1fr) 23rem; gap: 1rem; mi
 }
 :is(.tune, .couples) > h3 { display: flex; justify-content: space-between; margin: 0 0 0.4rem; font: 400 0.95rem var(--font-sans) }
 
-/* On a narrow screen, the card's parts go above and below the floor. */
-@media (max-width: 860px) {
+/* On a narrow screen that isn't a phone on its side, the card's parts go above and below the floor. */
+@media (max-width: 860px) and (min-height: 480px) {
   .page { height: auto; min-height: 100dvh }
   .masthead { padding: 0.4rem 0.75rem; gap: 0 }
   .masthead h1 { font-size: 1.35rem }
@@ -61,5 +61,10 @@ main { display: grid; grid-template-columns: minmax(0, 1fr) 23rem; gap: 1rem; mi
   .dance-card { display: contents }
   .dance-card > * { margin-inline: 0.75rem }
   .dance-card > :is(.heading, .tune) { order: -1 }
+  .dance-card > .couples { order: 1 }
+}
+
+@media (max-height: 479px) {
+  .dance-card { padding: 0.8rem 1rem; outline: none }
   .dance-card > .couples { order: 1 }
 }

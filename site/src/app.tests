@@ -74,6 +74,14 @@ test "for someone who asks for less motion, the dancers arrive at once" {
   expect standing(tab, :yard) == ". Ada . . . . . . Barnaby Ned"
 }
 
+test "a screen reader is told who's in each ring, and what each call would do" {
+  tab = open_tab("/")
+  dance_through(tab, "A")
+  expect tab.attribute(css(".ring-B"), "aria-label")
+    == "Ring B, clockwise: Villager 6, Villager 7, Barnaby, Ned, Villager 1, Ada"
+  expect tab.attribute("Call A", "aria-description") == "A steps clockwise."
+}
+
 test "a tap makes its call, and leaves no preview behind" {
   set_time_limit(60s)
   tab = open_blank_tab()

@@ -24,12 +24,20 @@ fn way_shown(ring: Size) -> Way {
 pub view RingArrows(ring: Size) {
   circle = evening.plan.circles.get(ring) else return
   venue = evening.plan.venue
-  way = way_shown(ring)
+  turning = if evening.movement.pending.first() is some(turn) and turn.ring == ring {
+    some(turn.way)
+  } else {
+    none
+  }
+
+  way = turning else way_shown(ring)
 
   <g
     class="ring ring-{ring_name(ring)} {way.name} part-{part_in(evening.preview, ring).name}"
     class.is-idle={not evening.is_dancing or not evening.is_still}
-    class.is-turning={evening.movement.pending.first()?.ring == ring}
+    class.is-turning={turning is not none}
+    role="img"
+    aria-label={words.describe_ring(evening.game, ring)}
   >
     <circle class="track" cx={circle.center.x} cy={circle.center.y} r={circle.radius}/>
     if evening.is_dancing {
@@ -58,7 +66,7 @@ pub view CallButton(ring: Size) {
   <g
     class="hub hub-{ring_name(ring)} {way_shown(ring).name} part-{part.name}"
     class.is-advised={evening.advice?.next_call() == ring}
-    transform="translate({evening.plan.hub(ring).svg()})"
+    transform="translate({evening.plan.hub(ring).svg()}) scale({evening.plan.venue.hub_scale})"
     role="button"
     tabindex="0"
     aria-label="Call {ring_name(ring)}"

@@ -23,6 +23,7 @@ test "when the tune is over no call is taken, until one is undone" {
   tab = open_tab("/")
   dance_through(tab, "BBBB")
   expect tab.is_visible("The tune is over") and tab.is_visible("0 calls left")
+  expect tab.is_visible("No calls are left. Undo, or start over.")
   at_end = standing(tab, :yard)
   tab.press_in("Call A", "enter")
   wait(1s)

@@ -9,6 +9,8 @@ test "following the hints wins, for one star" {
   for (ring, distance) in [("B", "3 calls"), ("A", "2 calls"), ("C", "1 call")] {
     tab.click("Hint")
     expect tab.is_visible("Call {ring}. You’re {distance} from home.")
+    tab.hover(css("h1"))
+    expect tab.is_visible("Hint: Call {ring}. You’re {distance} from home.")
     expect tab.texts(css(".is-advised .letter")) == [ring]
     dance_through(tab, ring)
     expect tab.count(css(".is-advised")) == 0
@@ -73,4 +75,14 @@ test "a showing doesn't carry on into another dance" {
   tab.click(css("a[href='?dance=1']"))
   wait(8s)
   expect standing(tab, :yard) == "Ada . . . . . . . Barnaby Ned"
+}
+
+// This is the longest search that the page ever makes, so it's the test to profile.
+test "a hint on the largest floor looks back through a whole tune of wrong calls" {
+  set_time_limit(120s)
+  tab = open_tab("/?dance=24")
+  dance_through(tab, "BBBBBBBBB")
+  expect tab.is_visible("The tune is over")
+  tab.click("Hint")
+  expect tab.is_visible("There’s no way home from here in time. Undo 9 calls.")
 }

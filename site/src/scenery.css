@@ -51,6 +51,11 @@
 @keyframes fall { to { top: 105%; translate: 3rem; rotate: 1 1 1 900deg } }
 @keyframes bowing { to { translate: 5px -11px } }
 
-@media (max-width: 860px) {
+@media (max-width: 860px) and (min-height: 480px) {
   .stage { height: min(100vw + 5rem, 58dvh); min-height: 21rem; border-radius: 0 }
+}
+
+@media (max-height: 479px) {
+  .stage { grid-template-rows: minmax(0, 1fr) auto; row-gap: 0 }
+  .backdrop { display: none }
 }

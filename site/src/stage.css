@@ -20,3 +20,7 @@
 }
 @keyframes wobble { from { rotate: -4deg } to { rotate: 4deg } }
 @keyframes jump { to { translate: 0 -14px } }
+
+@media (max-height: 479px) {
+  .caption { height: 2.2rem; font-size: 0.8rem }
+}

@@ -27,12 +27,15 @@ pub view Stage() {
   </svg>
 }
 
+// On a phone the card's message may be off the screen, so this repeats what matters from it.
 pub view Caption() {
   <p class="caption">
     if evening.preview is some(ruling) {
       <span class.stumbles={ruling.pulled is not none}>{words.describe_ruling(ruling)}</span>
-    } else if evening.is_dancing and evening.is_still {
-      <span>"Press a letter to call its ring."</span>
+    } else if evening.advice is some(advice) {
+      <span>"Hint: {words.describe_advice(advice)}"</span>
+    } else if evening.is_still and not evening.is_watching {
+      <span>{words.prompt(evening.shown_outcome)}</span>
     }
   </p>
 }

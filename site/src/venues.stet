@@ -5,13 +5,14 @@ import ./floor { Floor, Ring }
 import ./geometry { Circle, Point }
 
 // The radius leaves room for a dancer in each place. A ring's first place is at `first_angle`.
-pub table Venue | title: Str          | ring_size: Size | radius: F64 | first_angle: F64 {
-  yard          | "The Inn Yard"      | 6               | 140.0       | -90.0
-  barn          | "The Tithe Barn"    | 6               | 140.0       | -90.0
-  kitchen       | "The Farm Kitchen"  | 4               | 135.0       | -135.0
-  orchard       | "The Orchard"       | 8               | 155.0       | -112.5
-  green         | "The Village Green" | 6               | 140.0       | 180.0
-  hall          | "The Harvest Hall"  | 8               | 155.0       | -112.5
+// The more room there is inside a ring, the larger its button is drawn.
+pub table Venue | title: Str          | ring_size: Size | radius: F64 | first_angle: F64 | hub_scale: F64 {
+  yard          | "The Inn Yard"      | 6               | 140.0       | -90.0            | 1.1
+  barn          | "The Tithe Barn"    | 6               | 140.0       | -90.0            | 1.15
+  kitchen       | "The Farm Kitchen"  | 4               | 135.0       | -135.0           | 1.0
+  orchard       | "The Orchard"       | 8               | 155.0       | -112.5           | 1.3
+  green         | "The Village Green" | 6               | 140.0       | 180.0            | 1.15
+  hall          | "The Harvest Hall"  | 8               | 155.0       | -112.5           | 1.4
 }
 
 // The circles' centers, in radii. They go round in order, so that the next ring is always a

@@ -1,9 +1,22 @@
 // The sentences that say what the picture shows.
 import ./advice { Advice }
 import ./calls { Ruling }
-import ./game { Game }
+import ./game { Game, Outcome }
 import ./program { Listing }
 import ./venues { ring_name }
+
+pub table prompt(outcome: Outcome) -> Str {
+  :dancing     => "Press a letter to call its ring."
+  :reunited    => "Every couple is side by side!"
+  :out_of_tune => "No calls are left. Undo, or start over."
+}
+
+// A ring as a screen reader gives it.
+pub fn describe_ring(game: Game, ring: Size) -> Text {
+  dancers = game.dancers()
+  names = game.dance.floor.rings[ring].places.map(place => dancers[place].name())
+  "Ring {ring_name(ring)}, clockwise: {names.join(", ")}"
+}
 
 pub fn describe_listing(listing: Listing) -> Text {
   match listing.billing {
