@@ -18,6 +18,7 @@ pub fn can_be_called(floor: Floor, calls: [Size]) -> Bool {
 pub fn after_calls(floor: Floor, dancers: [Dancer], calls: [Size]) -> List<Dancer> {
   proved require dancers.size == floor.place_count and can_be_called(floor, calls)
   claim result.size == dancers.size and is_permutation(result, dancers)
+  claim terminates
 
   if calls.is_empty() { return dancers }
   after_calls(floor, after_call(floor, dancers, calls[0]), calls[1..])

@@ -37,6 +37,9 @@ pub fn Game.outcome(self) -> Outcome {
 // What calling this ring would do now, which is what the arrows show.
 pub fn Game.ruling(self, ring: Size) -> Ruling {
   require ring < @dance.floor.rings.size
+  claim result.called.ring == ring
+  claim (result.pulled is not none)
+    == any place in @dance.floor.rings[ring].places { @dancers()[place] == :clumsy }
 
   rule_on(@dance.floor, @dancers(), ring)
 }

@@ -6,9 +6,8 @@ pub type Stars = Int where 0 <= it <= 3
 
 pub fn stars_for(game: Game, was_helped: Bool) -> Stars {
   claim (result > 0) == (game.outcome() == :reunited)
-  claim if result == 3 {
-    not was_helped and game.calls.size <= game.dance.solution.size
-  }
+  claim (result > 1) == (result > 0 and not was_helped)
+  claim (result == 3) == (result > 1 and game.calls.size <= game.dance.solution.size)
 
   if game.outcome() != :reunited { return 0 }
   if was_helped { return 1 }
