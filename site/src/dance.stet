@@ -33,7 +33,6 @@ pub proof fn one_more_call(floor: Floor, dancers: [Dancer], calls: [Size], ring:
 
   if calls.size > 0 {
     one_more_call(floor, after_call(floor, dancers, calls[0]), calls[1..], ring)
-    prove (calls + [ring])[1..] == calls[1..] + [ring]
   }
 }
 

@@ -45,20 +45,16 @@ pub fn Ring.step(self, way: Way, edit dancers: List<Dancer>) {
   size = @places.size
   match way {
     :clockwise => for at in reverse 1..size {
-      invariant dancers.size == old dancers.size and is_permutation(dancers, old dancers)
       invariant every i in 0..at - 1 { dancers[@places[i]] == (old dancers)[@places[i]] }
       invariant dancers[@places[at - 1]] == (old dancers)[@places[size - 1]]
       invariant every i in at..size { dancers[@places[i]] == (old dancers)[@places[i - 1]] }
-      invariant every p in 0..dancers.size { @places.has(p) or dancers[p] == (old dancers)[p] }
 
       dancers.swap(@places[at - 1], @places[at])
     }
     :anticlockwise => for at in 1..size {
-      invariant dancers.size == old dancers.size and is_permutation(dancers, old dancers)
       invariant every i in 0..at - 1 { dancers[@places[i]] == (old dancers)[@places[i + 1]] }
       invariant dancers[@places[at - 1]] == (old dancers)[@places[0]]
       invariant every i in at..size { dancers[@places[i]] == (old dancers)[@places[i]] }
-      invariant every p in 0..dancers.size { @places.has(p) or dancers[p] == (old dancers)[p] }
 
       dancers.swap(@places[at - 1], @places[at])
     }

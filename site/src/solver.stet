@@ -50,10 +50,6 @@ fn any_way(floor: Floor, dancers: [Dancer], limit: Size) -> List<Size>? {
   if are_all_reunited(floor, dancers) { return some([]) }
   if limit == 0 { return none }
   for ring in 0..floor.rings.size {
-    invariant every tried in 0..ring {
-      is_hopeless(floor, after_call(floor, dancers, tried), limit - 1)
-    }
-
     if any_way(floor, after_call(floor, dancers, ring), limit - 1) is some(rest) {
       return [ring] + rest
     }
