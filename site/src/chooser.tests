@@ -99,3 +99,13 @@ test "winning an encore or the last dance leads to an encore, and only the last 
   tab.click("Program")
   expect tab.is_visible("{total} of 72 stars")
 }
+
+test "going Back while pointing at a ring that the other floor lacks still draws that floor" {
+  tab = open_tab("/?dance=1")
+  tab.click("Program")
+  tab.click(css("a[href='?dance=24']"))
+  tab.hover("Call D")
+  tab.back()
+  expect tab.count(css(".hub.part-resting")) == 2
+  expect tab.is_visible("Press a letter to call its ring.")
+}

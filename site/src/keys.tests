@@ -12,7 +12,7 @@ test "keys call, undo, hint, start over and mute, and a ring that isn't there ca
   tab.press("h")
   expect tab.is_visible("Call A. You’re 1 call from home.")
   tab.press("r")
-  expect tab.is_visible("4 calls left")
+  expect tab.is_visible("4 calls left") and not tab.is_visible("Call A. You’re 1 call from home.")
   tab.press("m")
   expect tab.attribute("Music", "aria-pressed") == "false"
 }
