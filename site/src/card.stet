@@ -1,12 +1,12 @@
 // The dance card beside the floor, which says how the dance is going.
 import icons { Icon }
-import ./help { Rules }
-import ./rating { Rating }
-import ./words
 import ./address
 import ./evening
 import ./figures { Figure }
 import ./guests { Couple }
+import ./help { Rules }
+import ./rating { Rating }
+import ./words
 
 pub view Heading() {
   <hgroup class="heading">

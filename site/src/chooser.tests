@@ -1,8 +1,8 @@
 import test_tabs { BrowserTab, css, open_tab, wait }
 import ./encores { encore }
-import ./venues { ring_name }
 import ./onlooker { Silence, dance_through, standing }
 import ./speaker { Speaker }
+import ./venues { ring_name }
 
 with test_tabs, Speaker = Silence {}
 

@@ -1,6 +1,5 @@
 // The dance that's under way, and all that the player can do to it.
 import router
-import ./tune
 import ./address
 import ./advice { Advice, advise }
 import ./band
@@ -8,6 +7,7 @@ import ./game { Game, Outcome }
 import ./motion { Motion }
 import ./progress { stars_for }
 import ./scorebook
+import ./tune
 
 pub var listing = address.listing()
 pub var game = Game(@listing.dance)
