@@ -1,3 +1,76 @@
 # Two Left Feet
 
-A rotation puzzle at a village dance, as a web page written in Stet. SPEC.md describes it.
+A rotation puzzle at a village dance. Rings of guests overlap and share places. Call a ring and it
+steps clockwise, unless Barnaby is in it: then it goes backwards, and pulls the next ring after it.
+Get every couple side by side before the tune ends.
+
+Press a ring's letter, on the floor or the keyboard, to call it. Point at a letter to preview the
+whole call. Undo is free, Hint gives the next call or says how far to go back, and Show me plays the
+recorded solution. There are 24 dances on six floors, and 999 encores that are made up from their
+number. Each has its own address, such as `?dance=7` or `?encore=300`.
+
+It's a page of HTML and SVG, written in Stet. Stet's pages are experimental, and this one has only
+been tried in Chromium. It needs Node 22.15 or later to run or test.
+
+    stet run --watch    # serves it at http://127.0.0.1:8080
+    stet test           # runs the tests
+    stet prove          # proves the claims
+    stet release        # writes the site to site/dist
+
+## Where the brief was silent
+
+- The next ring is the next letter, and the last ring pulls A. The two always overlap.
+- The pulled ring goes anticlockwise too, after the called ring has finished. It pulls no other,
+  even if Barnaby is in it.
+- In a shared place, Barnaby is in every ring that shares it.
+- Side by side means in neighboring places on any ring. Barnaby and the guests in gray have no
+  partners.
+- A tune has two more calls than the shortest solution. A win on its last call counts.
+- A win earns three stars in the fewest calls, two in more, and one after Hint or Show me. Help is
+  forgotten on leaving the dance, and watching earns nothing.
+- The browser keeps the best stars for the 24 dances, and whether the music is off. It doesn't keep
+  an encore's stars, or a dance that's half done.
+
+## What's proved
+
+These hold for every floor and every arrangement.
+
+- **Every call leaves exactly one dancer in each place,** and so does every undo. Nobody is lost or
+  doubled.
+- **Barnaby's place before the call decides it.** Without him, the called ring steps one place
+  clockwise. With him, it steps one place anticlockwise, and then the next ring does. Nobody else
+  moves. The decision that the game gives out beforehand is the one that it then carries out.
+  Drawing that decision as arrows is only tested.
+- **No dance can exist without a recorded solution that fits its tune** and reunites every couple.
+  That's because the solution is checked each time that a dance is made. That the 24 dances and all
+  999 encores pass the check, and that their solutions are the shortest, is tested.
+- **A dance is won exactly when every couple is side by side.** A call is taken exactly when its
+  ring exists, the dance isn't yet won and the tune has a bar left.
+- **A hint's plan always wins within the tune,** and only takes back calls after which no win was
+  possible. Its wording, and counting it down as you undo, are only tested.
+- **A new result never lowers the stars that a dance has.** Saving them is only tested.
+
+## What's only tested
+
+- The picture. Page tests play all 24 solutions, reading the dancers and the arrowheads back from
+  the SVG, and check every call against what its arrows showed.
+- The floors. Each ring is clockwise on the screen, and dancers who look side by side are.
+- The animation, including calls that come faster than the dancers, and changing dance in mid-step.
+- The counts on the card, the keys, touch, addresses, two tabs at once, and fitting a phone.
+- The notes that each call plays, and muting. No test judges how the music sounds.
+
+## The code
+
+It's all in site/src, with each file's tests and styles beside it.
+
+| Part | Files |
+|-|-|
+| The rules | guests, floor, calls, couples, dance, game, solver, advice, progress |
+| The puzzles | venues, geometry, program, encores |
+| Other plain code | motion, tune, words |
+| The page's state | evening, address, scorebook, keys, band, speaker |
+| The views | app, stage, arrows, figures, scenery, card, stave, rating, chooser, help |
+
+It uses Stet's look, icons, dialogs, tooltips and shortcuts. It leaves out extra/undo, because a
+game is already its list of calls, and an undo has to know which call to dance backwards. It leaves
+out toasts, because news of the dance has to stay on the card until the player acts on it.
