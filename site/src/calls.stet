@@ -9,7 +9,26 @@ pub data Turn { ring: Size, way: Way }
 pub data Ruling { called: Turn, pulled: Turn? }
 
 pub fn Ruling.turns(self) -> List<Turn> {
+  claim result.size <= 2 and result.get(0) == @called and result.get(1) == @pulled
+
   if @pulled is some(pulled) { [@called, pulled] } else { [@called] }
+}
+
+// Whether the rings have turned just as the ruling says, and in its order.
+pub spec fn is_carried_out(
+  floor: Floor,
+  ruling: Ruling,
+  before: [Dancer],
+  after: [Dancer],
+) -> Bool {
+  called = ruling.called
+  match ruling.pulled {
+    none => has_stepped(floor.rings[called.ring], called.way, before, after)
+    some(pulled) => any halfway: List<Dancer> {
+      has_stepped(floor.rings[called.ring], called.way, before, halfway)
+        and has_stepped(floor.rings[pulled.ring], pulled.way, halfway, after)
+    }
+  }
 }
 
 // Decides a call from where the clumsy guest stands before it.
@@ -52,13 +71,7 @@ pub fn after_call(floor: Floor, dancers: [Dancer], ring: Size) -> List<Dancer> {
   // Nobody is lost or doubled, and no place is left empty.
   claim result.size == dancers.size and is_permutation(result, dancers)
 
-  // The rings turn just as the ruling said, and in its order.
-  spec decided = rule_on(floor, dancers, ring)
-  spec halfway = after_turn(floor, dancers, decided.called)
-  claim match decided.pulled {
-    some(pulled) => has_stepped(floor.rings[pulled.ring], pulled.way, halfway, result)
-    none => result == halfway
-  }
+  claim is_carried_out(floor, rule_on(floor, dancers, ring), dancers, result)
 
   ruling = rule_on(floor, dancers, ring)
   moved = after_turn(floor, dancers, ruling.called)

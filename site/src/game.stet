@@ -1,5 +1,5 @@
 // One try at a dance. Only the calls are kept, and the dancers' places follow from them.
-import ./calls { Ruling, after_call, rule_on }
+import ./calls { Ruling, Turn, after_call, is_carried_out, rule_on }
 import ./couples { are_all_reunited, are_side_by_side }
 import ./dance { Dance, after_calls, can_be_called, one_more_call }
 import ./guests { Couple, Dancer }
@@ -37,9 +37,13 @@ pub fn Game.outcome(self) -> Outcome {
 // What calling this ring would do now, which is what the arrows show.
 pub fn Game.ruling(self, ring: Size) -> Ruling {
   require ring < @dance.floor.rings.size
-  claim result.called.ring == ring
-  claim (result.pulled is not none)
-    == any place in @dance.floor.rings[ring].places { @dancers()[place] == :clumsy }
+  spec has_clumsy = any place in @dance.floor.rings[ring].places { @dancers()[place] == :clumsy }
+  spec next = (ring + 1) % @dance.floor.rings.size
+  claim result.called == Turn { ring, way: if has_clumsy { :anticlockwise } else { :clockwise } }
+  claim match result.pulled {
+    some(pulled) => has_clumsy and pulled.ring == next and pulled.way == :anticlockwise
+    none => not has_clumsy
+  }
 
   rule_on(@dance.floor, @dancers(), ring)
 }
@@ -52,6 +56,11 @@ pub fn Game.call(edit self, ring: Size) -> Ruling? {
       and @calls == old @calls + [ring]
       and @dancers() == after_call(@dance.floor, old @dancers(), ring)
     none => identical(self, old self)
+  }
+
+  // The dancers do what was given out beforehand, so nobody is misled by it.
+  claim if result is not none {
+    is_carried_out(@dance.floor, (old self).ruling(ring), old @dancers(), @dancers())
   }
 
   claim identical(@dance, old @dance)
@@ -69,6 +78,13 @@ pub fn Game.undo(edit self) -> Ruling? {
   claim @calls == (old @calls)[..max((old @calls).size - 1, 0)]
   claim identical(@dance, old @dance)
 
+  // Carrying out the ruling again would put everyone back where they were before the undo.
+  claim if result is some(ruling) {
+    ruling == @ruling((old @calls)[@calls.size])
+      and is_carried_out(@dance.floor, ruling, @dancers(), old @dancers())
+  }
+
   ring = try @calls.pop()
+  proof one_more_call(@dance.floor, @dance.start, @calls, ring)
   @ruling(ring)
 }
