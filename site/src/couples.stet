@@ -3,14 +3,20 @@ import ./floor { Floor }
 import ./guests { Couple, Dancer }
 
 // Whether the couple stand next to each other in some ring, in either order.
-pub fn are_side_by_side(floor: Floor, dancers: [Dancer], couple: Couple) -> Bool {
-  proved require dancers.size == floor.place_count
-  claim result == any ring in floor.rings {
+pub spec fn are_neighbors(floor: Floor, dancers: [Dancer], couple: Couple) -> Bool {
+  require dancers.size == floor.place_count
+
+  any ring in floor.rings {
     any at, place in ring.places {
       spec pair = (dancers[place], dancers[ring.places[(at + 1) % ring.places.size]])
       pair == (:lead(couple), :follow(couple)) or pair == (:follow(couple), :lead(couple))
     }
   }
+}
+
+pub fn are_side_by_side(floor: Floor, dancers: [Dancer], couple: Couple) -> Bool {
+  proved require dancers.size == floor.place_count
+  claim result == are_neighbors(floor, dancers, couple)
 
   for ring in floor.rings {
     for at, place in ring.places {

@@ -6,12 +6,19 @@ import ./guests { Couple, Dancer }
 
 // The clumsy guest has come, nobody is there twice, and nobody's partner is missing.
 pub fn is_proper_party(dancers: [Dancer]) -> Bool {
+  claim result
+    == (dancers.count_of(:clumsy) == 1
+      and every dancer in dancers { dancers.count_of(dancer) == 1 }
+      and every couple: Couple { dancers.has(:lead(couple)) == dancers.has(:follow(couple)) })
+
   dancers.has(:clumsy)
     and dancers.all(dancer => dancers.count(other => other == dancer) == 1)
     and Couple.all.all(couple => dancers.has(:lead(couple)) == dancers.has(:follow(couple)))
 }
 
 pub fn can_be_called(floor: Floor, calls: [Size]) -> Bool {
+  claim result == every ring in calls { ring < floor.rings.size }
+
   calls.all(ring => ring < floor.rings.size)
 }
 
@@ -19,6 +26,9 @@ pub fn after_calls(floor: Floor, dancers: [Dancer], calls: [Size]) -> List<Dance
   proved require dancers.size == floor.place_count and can_be_called(floor, calls)
   claim result.size == dancers.size and is_permutation(result, dancers)
   claim terminates
+
+  // One call does just what that call does, and `one_more_call` goes on from there.
+  claim calls.size != 1 or result == after_call(floor, dancers, calls[0])
 
   if calls.is_empty() { return dancers }
   after_calls(floor, after_call(floor, dancers, calls[0]), calls[1..])
@@ -52,6 +62,14 @@ pub type Dance {
 
 // This is the only way to make a dance, and it plays the solution through first.
 pub fn Dance.checked(floor: Floor, start: [Dancer], bars: Size, solution: [Size]) -> Dance? {
+  claim (result is not none)
+    == (start.size == floor.place_count
+      and is_proper_party(start)
+      and not are_all_reunited(floor, start)
+      and solution.size <= bars
+      and can_be_called(floor, solution)
+      and are_all_reunited(floor, after_calls(floor, start, solution)))
+
   claim if result is some(dance) {
     dance.floor == floor
       and dance.start == start
@@ -67,5 +85,7 @@ pub fn Dance.checked(floor: Floor, start: [Dancer], bars: Size, solution: [Size]
 }
 
 pub fn Dance.couples(self) -> List<Couple> {
+  claim every couple: Couple { result.has(couple) == @start.has(:lead(couple)) }
+
   Couple.all.filter(couple => @start.has(:lead(couple)))
 }

@@ -1,6 +1,6 @@
 // One try at a dance. Only the calls are kept, and the dancers' places follow from them.
 import ./calls { Ruling, Turn, after_call, is_carried_out, rule_on }
-import ./couples { are_all_reunited, are_side_by_side }
+import ./couples { are_all_reunited, are_neighbors, are_side_by_side }
 import ./dance { Dance, after_calls, can_be_called, one_more_call }
 import ./guests { Couple, Dancer }
 
@@ -9,7 +9,17 @@ pub type Outcome = dancing | reunited | out_of_tune
 pub type Game { pub readonly dance: Dance, pub readonly calls: List<Size> }
   claim @calls.size <= @dance.bars and can_be_called(@dance.floor, @calls)
 
-pub fn Game.new(take dance: Dance) -> Game { Game { dance, calls: [] } }
+  // No call is ever made after a win.
+  claim every made in 0..@calls.size {
+    not are_all_reunited(@dance.floor, after_calls(@dance.floor, @dance.start, @calls[..made]))
+  }
+
+pub fn Game.new(take dance: Dance) -> Game {
+  claim identical(result.dance, dance) and result.calls.is_empty()
+  claim result.dancers() == dance.start and result.outcome() == :dancing
+
+  Game { dance, calls: [] }
+}
 
 pub fn Game.dancers(self) -> List<Dancer> {
   // Each place has one dancer, and each guest is in just one place.
@@ -19,9 +29,15 @@ pub fn Game.dancers(self) -> List<Dancer> {
   after_calls(@dance.floor, @dance.start, @calls)
 }
 
-pub fn Game.calls_left(self) -> Size { @dance.bars - @calls.size }
+pub fn Game.calls_left(self) -> Size {
+  claim result + @calls.size == @dance.bars
+
+  @dance.bars - @calls.size
+}
 
 pub fn Game.is_together(self, couple: Couple) -> Bool {
+  claim result == are_neighbors(@dance.floor, @dancers(), couple)
+
   are_side_by_side(@dance.floor, @dancers(), couple)
 }
 
@@ -29,6 +45,9 @@ pub fn Game.is_together(self, couple: Couple) -> Bool {
 pub fn Game.outcome(self) -> Outcome {
   claim (result == :reunited) == every couple in @dance.couples() { @is_together(couple) }
   claim result == :reunited or (result == :dancing) == (@calls.size < @dance.bars)
+
+  // Whoever makes the recorded calls has won.
+  claim @calls != @dance.solution or result == :reunited
 
   if are_all_reunited(@dance.floor, @dancers()) { return :reunited }
   if @calls_left() == 0 { :out_of_tune } else { :dancing }
@@ -77,6 +96,9 @@ pub fn Game.undo(edit self) -> Ruling? {
   claim (result is none) == (old @calls).is_empty()
   claim @calls == (old @calls)[..max((old @calls).size - 1, 0)]
   claim identical(@dance, old @dance)
+
+  // Whatever was taken back, the player can dance on.
+  claim result is none or @outcome() == :dancing
 
   // Carrying out the ruling again would put everyone back where they were before the undo.
   claim if result is some(ruling) {
