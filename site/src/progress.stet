@@ -15,15 +15,31 @@ pub fn stars_for(game: Game, was_helped: Bool) -> Stars {
 }
 
 // The best result for each dance, by its id.
-pub data Progress { best: Map<Text, Stars> = Map() }
-Progress is Json
+pub type Progress { best: Map<Text, Stars> = Map() }
+  // Dancing again can't cost a star, here or anywhere else.
+  claim every method {
+    every id: Text { @stars(id) >= (old self).stars(id) }
+  }
 
-pub fn Progress.stars(self, id: Str) -> Stars { @best.get(id) else 0 }
+pub Progress is Json
 
-// Dancing again can't cost a star, here or anywhere else.
+pub fn Progress.new() -> Progress {
+  claim every id: Text { result.stars(id) == 0 }
+
+  Progress {}
+}
+
+pub fn Progress.stars(self, id: Str) -> Stars {
+  claim if @best.has(id) { @best.get(id) == result } else { result == 0 }
+
+  @best.get(id) else 0
+}
+
 pub fn Progress.award(edit self, id: Str, stars: Stars) {
   claim @stars(id) == max((old self).stars(id), stars)
-  claim every other, earned in old @best { @stars(other) >= earned }
+
+  // No other dance gains or loses by it.
+  claim every other: Text { other == id or @stars(other) == (old self).stars(other) }
 
   if stars > @stars(id) { @best[id] = stars }
 }

@@ -3,7 +3,7 @@ import storage
 import ./program { Listing, listings }
 import ./progress { Progress, Stars }
 
-live saved = storage.slot("two-left-feet.progress", Progress {})
+live saved = storage.slot("two-left-feet.progress", Progress())
 
 pub live total = listings.sum(listing => stars(listing))
 
