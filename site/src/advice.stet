@@ -14,15 +14,22 @@ spec fn is_lost_after(game: Game, kept: Int) -> Bool {
   is_hopeless(game.dance.floor, dancers, game.dance.bars - kept)
 }
 
-pub fn advise(game: Game) -> Advice {
-  spec kept_calls = game.calls.size - result.take_back
-  spec resumed = after_calls(game.dance.floor, game.dance.start, game.calls[..kept_calls])
+// Following it wins within the tune, and it takes back no call that could have been kept.
+pub spec fn is_right_for(advice: Advice, game: Game) -> Bool {
+  dance = game.dance
+  kept = game.calls.size - advice.take_back
+  kept >= 0
+    and reunites(
+      dance.floor,
+      after_calls(dance.floor, dance.start, game.calls[..kept]),
+      advice.then_call,
+    )
+    and kept + advice.then_call.size <= dance.bars
+    and every later in kept + 1..=game.calls.size { is_lost_after(game, later) }
+}
 
-  // Following it wins within the tune, and it takes back no call that could have been kept.
-  claim result.take_back <= game.calls.size
-  claim reunites(game.dance.floor, resumed, result.then_call)
-  claim kept_calls + result.then_call.size <= game.dance.bars
-  claim every later in kept_calls + 1..=game.calls.size { is_lost_after(game, later) }
+pub fn advise(game: Game) -> Advice {
+  claim is_right_for(result, game)
 
   dance = game.dance
   for take_back in 0..game.calls.size {
@@ -38,10 +45,19 @@ pub fn advise(game: Game) -> Advice {
 
 // The ring to call now, unless there are calls to take back first.
 pub fn Advice.next_call(self) -> Size? {
+  claim (result is not none) == (@take_back == 0 and not @then_call.is_empty())
+  claim if result is some(ring) { ring == @then_call[0] }
+
   if @take_back == 0 { @then_call.first() } else { none }
 }
 
-// Advice to take calls back goes on applying while it's being followed.
+// Advice to take calls back goes on applying while it's being followed. Advice to make a call
+// was about the places before the undo, so it's dropped.
 pub fn Advice.after_undo(self) -> Advice? {
+  claim match result {
+    some(rest) => rest.take_back + 1 == @take_back and rest.then_call == @then_call
+    none => @take_back == 0
+  }
+
   if @take_back == 0 { none } else { Advice { ..self, take_back: @take_back - 1 } }
 }

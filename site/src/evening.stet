@@ -1,31 +1,28 @@
 // The dance that's under way, and all that the player can do to it.
 import router
 import ./address
-import ./advice { Advice, advise }
 import ./band
-import ./game { Game, Outcome }
+import ./calls { Ruling }
+import ./game { Outcome }
 import ./motion { Motion }
-import ./progress { stars_for }
 import ./scorebook
 import ./tune
+import ./visit { Visit }
 
 pub var listing = address.listing()
-pub var game = Game(@listing.dance)
+var visit = Visit(@listing.dance)
 pub var movement = Motion {}
 
 // The ring whose button has the pointer or the keyboard's focus.
 var aimed_ring: Size? = none
 
-// The latest hint, for as long as it applies.
-pub var advice: Advice? = none
-
-// Once a hint or the solution has been seen, starting over doesn't make it unseen.
-pub var was_helped = false
-
-// Whether the calls so far were made by the page, to show the solution, and which is next.
-pub var is_watching = false
+// The ring that's about to be called, while the solution is being shown.
 var shown_ring: Size? = none
 
+pub live game = @visit.game
+pub live advice = @visit.advice
+pub live was_helped = @visit.was_helped
+pub live is_watching = @visit.is_watching
 pub live plan = @listing.venue.plan()
 pub live melody = tune.compose(@listing.number(), @game.dance.bars)
 pub live is_dancing = @game.outcome() == :dancing
@@ -46,15 +43,15 @@ pub live preview = if @previewed_ring is some(ring) and @is_dancing and @is_stil
   none
 }
 
-pub live stars = if @is_watching { 0 } else { stars_for(@game, @was_helped) }
-pub live can_hint = @game.outcome() != :reunited
+pub live stars = @visit.stars()
+pub live can_hint = @visit.can_hint()
 
 task follow_address {
   restart on router.url
 
   @listing = address.listing()
   @aimed_ring = none
-  @was_helped = false
+  @visit = Visit(@listing.dance)
   start_over()
   router.replace(@listing.address())
 }
@@ -89,45 +86,40 @@ pub fn stop_aiming_at(ring: Size) {
 }
 
 pub fn call(ring: Size) {
-  if not @is_dancing { return }
+  ruling = @visit.call(ring) else return
   take_over()
-  @advice = none
-  perform(ring)
+  perform(ruling)
   if @stars > 0 { scorebook.award(@listing, @stars) }
 }
 
-fn perform(ring: Size) {
-  ruling = @game.call(ring) else return
+// Dances and plays the call that has just been made.
+fn perform(ruling: Ruling) {
   if wants_motion() { @movement.show_call(ruling) }
   bar = @melody[@game.calls.size - 1]
   if ruling.pulled is none { band.play_bar(bar) } else { band.play_stumble(bar) }
 }
 
 pub fn undo() {
-  ruling = @game.undo() else return
+  ruling = @visit.undo() else return
   take_over()
-  @advice = @advice?.after_undo()
   if wants_motion() { @movement.show_undo(ruling) }
 }
 
 pub fn start_over() {
   take_over()
-  @game = Game(@listing.dance)
+  @visit.start_over()
   @movement = Motion {}
-  @advice = none
 }
 
 pub fn ask_for_hint() {
   if not @can_hint { return }
   take_over()
-  @was_helped = true
-  @advice = advise(@game)
+  @visit.ask_for_hint()
 }
 
 pub fn show_solution() {
   start_over()
-  @was_helped = true
-  @is_watching = true
+  @visit.start_watching()
   play_solution()
 }
 
@@ -139,7 +131,8 @@ action play_solution() {
     @shown_ring = ring
     await sleep(1200ms)
     @shown_ring = none
-    perform(ring)
+    ruling = @visit.watch_next_call() else return
+    perform(ruling)
     await sleep(1s)
   }
 }
@@ -147,6 +140,5 @@ action play_solution() {
 // Whatever the player does ends a showing of the solution.
 fn take_over() {
   play_solution.stop()
-  @is_watching = false
   @shown_ring = none
 }

@@ -45,6 +45,35 @@ test "starting over doesn't hide that there was help, but the next dance starts 
   expect tab.count(css(".message .earned")) == 3
 }
 
+test "undoing doesn't hide that there was help" {
+  tab = open_tab("/?dance=1")
+  tab.click(each("Hint", "Show me"))
+  dance_through(tab, "B")
+  tab.click("Undo")
+  dance_through(tab, "AA")
+  expect tab.is_visible("That took 2 calls, with a little help.")
+  tab.click("Program")
+  expect tab.is_visible("1 of 72 stars")
+}
+
+test "choosing the dance that's already on doesn't hide that there was help" {
+  tab = open_tab(each("/", "/?dance=1"))
+  tab.click("Hint")
+  tab.click("Program")
+  tab.click(css("a[href='?dance=1']"))
+  dance_through(tab, "AA")
+  expect tab.count(css(".message .earned")) == 1
+}
+
+test "a hint to make a call goes when an undo moves the dancers" {
+  tab = open_tab("/?dance=5")
+  dance_through(tab, "B")
+  tab.click("Hint")
+  expect tab.is_visible("The fiddler whispers") and tab.texts(css(".is-advised .letter")) == ["A"]
+  tab.click("Undo")
+  expect not tab.is_visible("The fiddler whispers") and tab.count(css(".is-advised")) == 0
+}
+
 test "the recorded solution is played from the start, and watching it earns nothing" {
   tab = open_tab("/?dance=5")
   dance_through(tab, "C")

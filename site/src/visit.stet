@@ -1,0 +1,130 @@
+// All the tries at one dance, from choosing it to leaving it, and the help that's been given.
+import ./advice { Advice, advise, is_right_for }
+import ./calls { Ruling }
+import ./dance { Dance }
+import ./game { Game }
+import ./progress { Stars, stars_for }
+
+pub type Visit {
+  pub readonly game: Game,
+  // The latest hint, for as long as it applies.
+  pub readonly advice: Advice? = none,
+  pub readonly was_helped: Bool = false,
+  // Whether the calls so far were made by the page, to show the solution.
+  pub readonly is_watching: Bool = false,
+}
+  // A hint that's on show is right for where the dancers are now, and has a call to name.
+  claim if @advice is some(advice) {
+    is_right_for(advice, @game) and not advice.then_call.is_empty()
+  }
+
+  // What's shown is the recorded solution, from its start.
+  claim if @is_watching {
+    @game.calls.size <= @game.dance.solution.size
+      and @game.calls == @game.dance.solution[..@game.calls.size]
+  }
+
+  // Help is always noted, nothing makes it unseen, and nothing but asking counts as help.
+  claim @was_helped or (@advice is none and not @is_watching)
+  claim every method { @was_helped or not old @was_helped }
+  claim every method except [ask_for_hint, start_watching] { @was_helped == old @was_helped }
+  claim every method { identical(@game.dance, old @game.dance) }
+
+pub fn Visit.new(take dance: Dance) -> Visit {
+  claim identical(result.game.dance, dance) and result.game.calls.is_empty()
+  claim not result.was_helped
+
+  Visit { game: Game(dance) }
+}
+
+pub fn Visit.stars(self) -> Stars {
+  claim result == if @is_watching { 0 } else { stars_for(@game, @was_helped) }
+
+  // Nobody gets a second star for calls that they were told or shown.
+  claim result <= 1 or not @was_helped
+
+  if @is_watching { return 0 }
+  stars_for(@game, @was_helped)
+}
+
+// The player's call. Returns what it did, or none if the game didn't take it.
+pub fn Visit.call(edit self, ring: Size) -> Ruling? {
+  claim (result is not none)
+    == (old @game.outcome() == :dancing and ring < @game.dance.floor.rings.size)
+  claim match result {
+    some(ruling) => ruling == (old @game).ruling(ring)
+      and @game.calls == old @game.calls + [ring]
+      and not @is_watching
+    none => identical(self, old self)
+  }
+
+  ruling = try @game.call(ring)
+  @advice = none
+  @is_watching = false
+  ruling
+}
+
+pub fn Visit.undo(edit self) -> Ruling? {
+  claim (result is none) == (old @game.calls).is_empty()
+  claim match result {
+    some(ruling) => @game.calls == (old @game.calls)[..(old @game.calls).size - 1]
+      and ruling == @game.ruling((old @game.calls)[@game.calls.size])
+      and @advice == (old @advice)?.after_undo()
+      and not @is_watching
+    none => identical(self, old self)
+  }
+
+  ruling = try @game.undo()
+  @advice = @advice?.after_undo()
+  @is_watching = false
+  ruling
+}
+
+pub fn Visit.start_over(edit self) {
+  claim @game.calls.is_empty() and @advice is none and not @is_watching
+
+  @game = Game(@game.dance)
+  @advice = none
+  @is_watching = false
+}
+
+pub fn Visit.can_hint(self) -> Bool { @game.outcome() != :reunited }
+
+pub fn Visit.ask_for_hint(edit self) {
+  claim identical(@game, old @game)
+  claim if @game.outcome() == :reunited {
+    identical(self, old self)
+  } else {
+    @advice is not none and not @is_watching
+  }
+
+  if not @can_hint() { return }
+  @advice = advise(@game)
+  @was_helped = true
+  @is_watching = false
+}
+
+pub fn Visit.start_watching(edit self) {
+  claim @is_watching and @game.calls.is_empty() and @advice is none
+
+  @start_over()
+  @was_helped = true
+  @is_watching = true
+}
+
+// Makes the recorded solution's next call, unless the player has taken over or the dance is won.
+pub fn Visit.watch_next_call(edit self) -> Ruling? {
+  claim (result is not none) == (old @is_watching and old @game.outcome() != :reunited)
+  claim match result {
+    some(ruling) => @is_watching
+      and @game.calls.size == old @game.calls.size + 1
+      and ruling == (old @game).ruling(@game.calls[@game.calls.size - 1])
+    none => identical(self, old self)
+  }
+
+  if not @is_watching { return none }
+  ring = try @game.dance.solution.get(@game.calls.size)
+  ruling = try @game.call(ring)
+  @advice = none
+  ruling
+}
