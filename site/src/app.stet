@@ -7,11 +7,19 @@ import ./evening
 import ./help { Help }
 import ./keys
 import ./scenery { Scenery }
+import ./scorebook
 import ./speaker { Speaker, WebAudio }
 import ./stage { Caption, Stage }
 import ./stave { Stave }
+import ./visit { Visit }
 
 with Speaker = WebAudio {}
+
+// Only a call by the player saves stars, so watching can't.
+claim never uses scorebook.award except [evening.call]
+
+// A new visit forgets any help, so one only begins with the page or at a new address.
+claim never uses Visit.new except [evening.visit, evening.follow_address]
 
 type Sheet = program | help
 
