@@ -1,25 +1,12 @@
 // The arrows that show what each call would do, and the buttons that make the calls.
-import ./calls { Ruling }
 import ./evening
 import ./floor { Way }
 import ./geometry { Circle }
+import ./signs { part_in }
 import ./venues { ring_name }
 import ./words
 
-// A ring's part in the call that's being aimed at. When there's no such call, it's `resting`.
-type Part = resting | called | pulled | left_out
-
-fn part_in(preview: Ruling?, ring: Size) -> Part {
-  ruling = preview else return :resting
-  if ruling.called.ring == ring { return :called }
-  if ruling.pulled?.ring == ring { :pulled } else { :left_out }
-}
-
-// A ring's arrows show its own call, except while the call that's aimed at would pull it.
-fn way_shown(ring: Size) -> Way {
-  if evening.preview?.pulled is some(pulled) and pulled.ring == ring { return pulled.way }
-  evening.game.ruling(ring).called.way
-}
+fn way_shown(ring: Size) -> Way { signs.way_shown(evening.game, evening.preview, ring) }
 
 pub view RingArrows(ring: Size) {
   circle = evening.plan.circles.get(ring) else return
