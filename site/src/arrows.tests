@@ -1,5 +1,5 @@
 import test_tabs { BrowserTab, css, open_tab }
-import ./onlooker { Silence, arrows, dance_through, standing }
+import ./onlooker { Silence, arrowheads, arrows, dance_through, standing, swirl }
 import ./program { listings }
 import ./speaker { Speaker }
 import ./venues { Venue }
@@ -29,17 +29,18 @@ fn check_call(tab: BrowserTab, venue: Venue, ring: Size) {
   tab.hover(css("h1"))
   way = arrows(tab, letter)
   expect way == (if has_barnaby { "anticlockwise" } else { "clockwise" })
-  expect tab.attribute(css(".hub-{letter} .swirl"), "transform")
-    == (if has_barnaby { "scale(-1 1)" } else { "scale(1 1)" })
+  expect swirl(tab, letter) == way
   expect tab.texts(css(".hub-{letter} .pull")).join("")
     == (if has_barnaby { "pulls {next_letter}" } else { "" })
 
   tab.hover("Call {letter}")
+  expect arrowheads(tab, letter) == List.filled(venue.ring_size, way) and swirl(tab, letter) == way
   var foretold = stepped(before, rings[ring].places, way)
   expect tab.count(css(".ring.part-pulled")) == (if has_barnaby { 1 } else { 0 })
   if has_barnaby {
     expect tab.texts(css(".hub-{next_letter} .pull")) == ["pulled"]
-    expect arrows(tab, next_letter) == "anticlockwise"
+    expect arrowheads(tab, next_letter) == List.filled(venue.ring_size, way)
+    expect swirl(tab, next_letter) == "anticlockwise"
     foretold = stepped(foretold, rings[next].places, "anticlockwise")
   }
 
@@ -58,4 +59,18 @@ test "every dance is won by its recorded solution, and each call does what its a
   }
 
   expect tab.is_visible("Reunited!") and tab.count(css(".ribbon")) == listing.dance.couples().size
+}
+
+test "the arrows stay true off the recorded path, to the last bar of the longest tunes" {
+  set_time_limit(120s)
+
+  // Each of these ends on a call of Barnaby's ring.
+  (number, calls) = each((16, "ABABBAABAB"), (24, "CDABCDABC"))
+  tab = open_tab("/?dance={number}")
+  tab.set_frame_rate(10)
+  for letter in calls.bytes {
+    check_call(tab, listings[number - 1].venue, Size(letter - 'A'))
+  }
+
+  expect tab.is_visible("The tune is over")
 }

@@ -43,21 +43,87 @@ pub fn standing(tab: BrowserTab, venue: Venue) -> Text {
   places.join(" ")
 }
 
-// Which way a ring's arrowheads point, going by where each is drawn and how it's rotated.
-pub fn arrows(tab: BrowserTab, ring: Str) -> Text {
+// The corners of a path of straight lines, such as "M1 0L-8-10h4z".
+fn corners_of(path: Str) -> List<Point> {
+  var spaced = path.replace("-", " -")
+  for command in ["M", "L", "h", "z"] { spaced = spaced.replace(command, ";{command} ") }
+
+  var corners = List<Point>()
+  for step in spaced.split(';') {
+    match (step.first_bytes(1), numbers_in(step)[..]) {
+      ("M" | "L", [x, y]) => corners.push(Point { x, y })
+      ("h", [across]) => {
+        from = corners[corners.size - 1]
+        corners.push(Point { ..from, x: from.x + across })
+      }
+      ("" | "z", []) => continue
+      else => panic("{step} isn't a straight line that this can read")
+    }
+  }
+
+  corners
+}
+
+// Where an arrowhead's shape has its middle, and which way it points from there. Most of its
+// corners are at the broad end, so it points away from their average.
+fn shape_of(tab: BrowserTab, path: Str) -> (Point, Point) {
+  expect tab.attribute(path, "transform") is none
+  corners = corners_of(tab.attribute(path, "d") else "")
+  (x, ahead_x) = middle_and_lean(corners.map(corner => corner.x))
+  (y, ahead_y) = middle_and_lean(corners.map(corner => corner.y))
+  (Point { x, y }, Point { x: ahead_x, y: ahead_y })
+}
+
+fn middle_and_lean(values: [F64]) -> (F64, F64) {
+  var low = values[0], high = values[0], total = 0.0
+  for value in values { (low, high, total) = (min(low, value), max(high, value), total + value) }
+  middle = (low + high) / 2.0
+  (middle, middle - total / F64(values.size))
+}
+
+// The way round that something goes, if it's at `offset` from the center and heads along `ahead`.
+fn way_round(offset: Point, ahead: Point) -> Text {
+  lengths = offset.distance_to(Point {}) * ahead.distance_to(Point {})
+  sine = (offset.x * ahead.y - offset.y * ahead.x) / lengths
+  if sine > 0.95 { "clockwise" } else if sine < -0.95 { "anticlockwise" } else { "astray" }
+}
+
+// Which way each arrowhead that shows on a ring points, going by its shape, place and rotation.
+pub fn arrowheads(tab: BrowserTab, ring: Str) -> List<Text> {
   track = css(".ring-{ring} .track")
   center_x = numbers_in(tab.attribute(track, "cx") else "")[0]
   center_y = numbers_in(tab.attribute(track, "cy") else "")[0]
-  var ways = Set<Text>()
+  var ways = List<Text>()
   for nth in 1..=tab.count(css(".ring-{ring} .arrow")) {
-    arrow = css(".ring-{ring} .arrow:nth-of-type({nth})")
-    [x, y, heading] = numbers_in(tab.attribute(arrow, "transform") else "") else panic("no arrow")
-    radians = heading * tau / 360.0
-    is_clockwise = (x - center_x) * radians.sin() > (y - center_y) * radians.cos()
-    ways.add(if is_clockwise { "clockwise" } else { "anticlockwise" })
+    arrow = ".ring-{ring} .arrow:nth-of-type({nth})"
+    if not tab.is_visible(css("{arrow} path")) { continue }
+    [x, y, heading] =
+      numbers_in(tab.attribute(css(arrow), "transform") else "") else panic("no arrow")
+    (_, ahead) = shape_of(tab, css("{arrow} path"))
+    radians = ahead.y.atan2(ahead.x) + heading * tau / 360.0
+    offset = Point { x: x - center_x, y: y - center_y }
+    ways.push(way_round(offset, Point { x: radians.cos(), y: radians.sin() }))
   }
 
-  ways.keys().join(" and ")
+  ways
+}
+
+// The same in a word, if they all agree.
+pub fn arrows(tab: BrowserTab, ring: Str) -> Text {
+  Set.of(arrowheads(tab, ring)).keys().join(" and ")
+}
+
+// Which way the swirl round a ring's letter points, or "" if it doesn't show.
+pub fn swirl(tab: BrowserTab, ring: Str) -> Text {
+  tip = css(".hub-{ring} .swirl .tip")
+  if not tab.is_visible(tip) or not tab.is_visible(css(".hub-{ring} .swirl .shaft")) { return "" }
+  [across, down] = numbers_in(tab.attribute(css(".hub-{ring} .swirl"), "transform") else "")
+    else panic("the swirl isn't scaled")
+  (middle, ahead) = shape_of(tab, tip)
+  way_round(
+    Point { x: middle.x * across, y: middle.y * down },
+    Point { x: ahead.x * across, y: ahead.y * down },
+  )
 }
 
 // Lets a test run in the simulated browser, which has no sound.
