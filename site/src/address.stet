@@ -1,6 +1,6 @@
 // The page's address says which dance is on, as `?dance=7` or `?encore=300`.
 import router
-import ./encores { encore, encore_count }
+import ./encores { another_number, encore, encore_count }
 import ./program { Listing }
 import ./scorebook
 
@@ -18,6 +18,5 @@ pub fn listing() -> Listing {
 
 // Picks any encore but the one with this number, since going to the same address would do nothing.
 pub fn go_to_encore(other_than: Int) {
-  number = (other_than + Random.below(encore_count - 1)) % encore_count + 1
-  router.push("?encore={number}")
+  router.push("?encore={another_number(other_than, Random.below(encore_count - 1))}")
 }

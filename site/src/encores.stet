@@ -40,6 +40,15 @@ pub fn encore(number: Int) -> Listing? {
   none
 }
 
+// The encore that's reached by skipping so many after this one, going round from the last to the
+// first.
+pub fn another_number(number: Int, skipped: Int) -> Int {
+  require 1 <= number <= encore_count and 0 <= skipped < encore_count - 1
+  claim 1 <= result <= encore_count and result != number
+
+  (number + skipped) % encore_count + 1
+}
+
 // Dances some calls first, and then makes couples of guests who've ended up side by side.
 fn attempt(edit rng: Rng, floor: Floor, couple_count: Size, length: Size) -> Dance? {
   var start = List.filled_by(floor.place_count, place => Dancer.villager(place))
