@@ -1,5 +1,6 @@
 import test_tabs { BrowserTab, css, open_tab }
-import ./onlooker { Silence, arrowheads, arrows, dance_through, standing, swirl }
+import ./geometry { Point }
+import ./onlooker { Silence, arrowheads, arrows, dance_through, numbers_in, standing, swirl }
 import ./program { listings }
 import ./speaker { Speaker }
 import ./venues { Venue }
@@ -35,6 +36,14 @@ fn check_call(tab: BrowserTab, venue: Venue, ring: Size) {
 
   tab.hover("Call {letter}")
   expect arrowheads(tab, letter) == List.filled(venue.ring_size, way) and swirl(tab, letter) == way
+  expect tab.texts(css(".caption")) == [
+    if has_barnaby {
+      "Barnaby! {letter} steps anticlockwise, then pulls {next_letter} anticlockwise."
+    } else {
+      "{letter} steps clockwise."
+    },
+  ]
+
   var foretold = stepped(before, rings[ring].places, way)
   expect tab.count(css(".ring.part-pulled")) == (if has_barnaby { 1 } else { 0 })
   if has_barnaby {
@@ -73,4 +82,17 @@ test "the arrows stay true off the recorded path, to the last bar of the longest
   }
 
   expect tab.is_visible("The tune is over")
+}
+
+test "each ring's button shows its letter, and is in the middle of that ring" {
+  listing = listings[each(0..6) * 4]
+  tab = open_tab("/?dance={listing.number()}")
+  circles = listing.venue.plan().circles
+  expect tab.count(css(".hub")) == circles.size
+  for ring, circle in circles {
+    letter = ["A", "B", "C", "D"][ring]
+    expect tab.texts(css(".hub[aria-label='Call {letter}'] .letter")) == [letter]
+    [x, y, _] = numbers_in(tab.attribute("Call {letter}", "transform") else "") else never
+    expect circle.center.distance_to(Point { x, y }) < circle.radius / 4.0
+  }
 }

@@ -20,9 +20,9 @@ pub fn numbers_in(text: Str) -> List<F64> {
 }
 
 pub fn spot_of(tab: BrowserTab, name: Str) -> Point? {
-  guest = css(".guest[data-name='{name}']")
-  if tab.count(guest) == 0 { return none }
-  numbers = numbers_in(try tab.attribute(guest, "transform"))
+  guest = ".guest[data-name='{name}']"
+  if not tab.is_visible(css("{guest} .figure")) { return none }
+  numbers = numbers_in(try tab.attribute(css(guest), "transform"))
   Point { x: numbers[0], y: numbers[1] }
 }
 
@@ -76,7 +76,10 @@ fn shape_of(tab: BrowserTab, path: Str) -> (Point, Point) {
 
 fn middle_and_lean(values: [F64]) -> (F64, F64) {
   var low = values[0], high = values[0], total = 0.0
-  for value in values { (low, high, total) = (min(low, value), max(high, value), total + value) }
+  for value in values {
+    (low, high, total) = (min(low, value), max(high, value), total + value)
+  }
+
   middle = (low + high) / 2.0
   (middle, middle - total / F64(values.size))
 }
