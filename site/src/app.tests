@@ -30,6 +30,15 @@ test "the arrows show each call before it's made" {
   expect tab.is_visible("Press a letter to call its ring.")
 }
 
+test "the next call isn't previewed until the dancers have finished the last" {
+  tab = open_tab("/")
+  tab.click("Call A")
+  wait(200ms)
+  expect tab.count(css(".ring.part-called")) == 0 and not tab.is_visible("A steps clockwise.")
+  wait(1s)
+  expect tab.count(css(".ring.part-called")) == 1 and tab.is_visible("A steps clockwise.")
+}
+
 test "a ring's button works from the keyboard, and shows its call while it has the focus" {
   tab = open_tab("/")
   tab.focus("Call A")
