@@ -12,10 +12,10 @@ number. Each has its own address, such as `?dance=7` or `?encore=300`.
 It's a page of HTML and SVG, written in Stet. Stet's pages are experimental, and this one has only
 been tried in Chromium. It needs Node 22.15 or later to run or test.
 
-    stet run --watch    # serves it at http://127.0.0.1:8080
-    stet test           # runs the tests
-    stet prove          # proves the claims
-    stet release        # writes the site to site/dist
+    stet run --watch       # serves it at http://127.0.0.1:8080
+    stet test --scripts    # runs the tests, and the scripts that read screenshots
+    stet prove             # proves the claims
+    stet release           # writes the site to site/dist
 
 ## Where the brief was silent
 
@@ -33,39 +33,69 @@ been tried in Chromium. It needs Node 22.15 or later to run or test.
 
 ## What's proved
 
-These hold for every floor and every arrangement.
+These hold for every floor and every arrangement. The proofs are about the game's values, and stop
+before anything is drawn or saved.
 
 - **Every call leaves exactly one dancer in each place,** and so does every undo. Nobody is lost or
   doubled.
 - **Barnaby's place before the call decides it.** Without him, the called ring steps one place
   clockwise. With him, it steps one place anticlockwise, and then the next ring does. Nobody else
-  moves. The decision that the game gives out beforehand is the one that it then carries out.
-  Drawing that decision as arrows is only tested.
+  moves.
+- **The decision that's given out beforehand is the one that's carried out:** which rings turn, which
+  way and in what order. The direction that's worked out for each of those rings' arrows agrees with
+  it. Which call the page previews, and drawing the arrows, are only tested.
+- **An undo takes back just the last call,** reports what that call had done, and always lets play
+  go on.
 - **No dance can exist without a recorded solution that fits its tune** and reunites every couple.
-  That's because the solution is checked each time that a dance is made. That the 24 dances and all
-  999 encores pass the check, and that their solutions are the shortest, is tested.
+  That's because the solution is checked each time that a dance is made. Show me makes those calls
+  and no others. That the 24 dances and all 999 encores pass the check, and that their solutions are
+  the shortest, is tested.
 - **A dance is won exactly when every couple is side by side.** A call is taken exactly when its
   ring exists, the dance isn't yet won and the tune has a bar left.
-- **A hint's plan always wins within the tune,** and only takes back calls after which no win was
-  possible. Its wording, and counting it down as you undo, are only tested.
-- **A new result never lowers the stars that a dance has.** Saving them is only tested.
+- **A hint is right for as long as it's kept,** whatever the player does next. Its plan wins within
+  the tune, and only takes back calls after which no win was possible. Its wording, and that its
+  plan is the shortest, are only tested.
+- **Help is never forgotten during a visit to a dance,** and only Hint and Show me count as help.
+  The compiler checks that a visit begins only where the page loads or follows its address. That
+  the address doesn't change by itself, or when the same dance is chosen again, is only tested.
+- **Only a win earns stars:** one after help, and otherwise three in no more calls than the recorded
+  solution, or two in more. Watching earns none.
+- **A result raises its own dance's stars to the better of the two, and changes no other's.**
+  Passing it the right dance and stars, and saving them, are only tested.
+
+The claims about a recorded solution, and that no call follows a win, assume that replaying the calls
+returns. It's proved to end, but not to fit on the stack.
+
+## What's checked as it runs
+
+- A floor is refused if it has a ring of under three places, a place twice in one ring, or only one
+  ring.
+- A dance is refused if someone is missing or doubled, it's already won, or its solution doesn't
+  work. For the 24 that stops the build, and an encore tries another start.
 
 ## What's only tested
 
-- The picture. Page tests play all 24 solutions, reading the dancers and the arrowheads back from
-  the SVG, and check every call against what its arrows showed.
+- The picture. Page tests play all 24 solutions and two whole tunes of wrong calls. They read back
+  the dancers, and each arrow's shape and rotation, and check every call against what its arrows
+  showed.
+- That the arrows can be seen. site/test/arrows.mjs reads their colors and directions from
+  screenshots of each floor, of three previews and of a phone.
+- That partners share a color and an emblem that nobody else has. site/test/partners.mjs reads the
+  colors from a screenshot. No test allows for color blindness, beyond the emblems.
+- The page as a whole, which is played at random beside a plain model of the rules above.
 - The floors. Each ring is clockwise on the screen, and dancers who look side by side are.
 - The animation, including calls that come faster than the dancers, and changing dance in mid-step.
+- Saved stars, for each of the 24 dances, and the names that they're saved by.
 - The counts on the card, the keys, touch, addresses, two tabs at once, and fitting a phone.
 - The notes that each call plays, and muting. No test judges how the music sounds.
 
 ## The code
 
-It's all in site/src, with each file's tests and styles beside it.
+It's all in site/src, with each file's tests and styles beside it. The scripts are in site/test.
 
 | Part | Files |
 |-|-|
-| The rules | guests, floor, calls, couples, dance, game, solver, advice, progress |
+| The rules | guests, floor, calls, couples, dance, game, signs, solver, advice, visit, progress |
 | The puzzles | venues, geometry, program, encores |
 | Other plain code | motion, tune, words |
 | The page's state | evening, address, scorebook, keys, band, speaker |
