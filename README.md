@@ -63,8 +63,8 @@ before anything is drawn or saved.
 - **A result raises its own dance's stars to the better of the two, and changes no other's.**
   Passing it the right dance and stars, and saving them, are only tested.
 
-The claims about a recorded solution, and that no call follows a win, assume that replaying the calls
-returns. It's proved to end, but not to fit on the stack.
+The claims about a recorded solution, a kept hint and play after an undo assume that replaying the
+calls returns. It's proved to end, but not to fit on the stack.
 
 ## What's checked as it runs
 
