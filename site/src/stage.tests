@@ -1,4 +1,4 @@
-import test_tabs { css, open_tab }
+import test_tabs { css, open_tab, wait }
 import ./onlooker { Silence, dance_through }
 import ./speaker { Speaker }
 
@@ -17,4 +17,58 @@ test "the letter that's still pointed at is previewed in the next dance" {
   dance_through(tab, "AA")
   tab.press("enter")
   expect tab.is_visible("Enter Barnaby") and tab.is_visible("A steps clockwise.")
+}
+
+// The kitchen has all four rings, and the barn has no D.
+table Letter | text: Str {
+  a          | "A"
+  b          | "B"
+  d          | "D"
+}
+
+type Step = point(Letter?) | focus(Letter?) | change_floor | call_and_undo
+type Steps = List<Step> where it.size <= 10
+
+// The letter that the pointer or the focus is on, and the step at which it got there.
+data Hold { letter: Letter? = none, since: Int = 0 }
+
+fn Hold.move_to(edit self, letter: Letter?, now: Int) {
+  if letter != @letter { self = Hold { letter, since: now } }
+}
+
+test "the preview is of the letter that was last pointed at or focused, of those that still are" (
+  steps: Steps,
+) {
+  set_time_limit(120s)
+  tab = open_tab("/?dance=5")
+  tab.set_frame_rate(4)
+  tab.click("Program")
+  tab.click(css("a[href='?dance=9']"))
+  var pointer = Hold {}, focus = Hold {}, is_in_barn = false
+  for now, step in steps {
+    match step {
+      :point(some(:d)) | :focus(some(:d)) if is_in_barn => continue
+      :point(letter) => {
+        tab.hover(if letter is some(chosen) { "Call {chosen.text}" } else { css("h1") })
+        pointer.move_to(letter, now)
+      }
+      :focus(letter) => {
+        tab.focus(if letter is some(chosen) { "Call {chosen.text}" } else { "Program" })
+        focus.move_to(letter, now)
+      }
+      :change_floor => {
+        if is_in_barn { tab.forward() } else { tab.back() }
+        is_in_barn = not is_in_barn
+        if pointer.letter == :d { pointer = Hold {} }
+        if focus.letter == :d { focus = Hold {} }
+      }
+      :call_and_undo => {
+        for key in ["a", "z"] { tab.press(key) }
+        wait(3s)
+      }
+    }
+
+    latest = [pointer, focus].filter(hold => hold.letter is not none).max_by(hold => hold.since)
+    expect tab.texts(css(".hub.part-called .letter")).join(" ") == (latest?.letter?.text else "")
+  }
 }
