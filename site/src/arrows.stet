@@ -63,10 +63,10 @@ pub view CallButton(ring: Size) {
     on.keydown.enter.prevent={if not event.repeat { evening.call(ring) }}
     on.keydown.space.prevent={if not event.repeat { evening.call(ring) }}
     on.mousedown.prevent={}
-    on.pointerenter={evening.aim_at(ring)}
-    on.pointerleave={evening.stop_aiming_at(ring)}
-    on.focus={evening.aim_at(ring)}
-    on.blur={evening.stop_aiming_at(ring)}
+    on.pointerenter={evening.aim_at(ring, :pointer)}
+    on.pointerleave={evening.stop_aiming_at(ring, :pointer)}
+    on.focus={evening.aim_at(ring, :focus)}
+    on.blur={evening.stop_aiming_at(ring, :focus)}
   >
     <circle class="reach" r="60"/>
     <circle class="disc" r="29"/>

@@ -13,8 +13,11 @@ pub var listing = address.listing()
 var visit = Visit(@listing.dance)
 pub var movement = Motion {}
 
-// The ring whose button has the pointer or the keyboard's focus.
-var aimed_ring: Size? = none
+pub type Aimer = pointer | focus
+data Aim { aimer: Aimer, ring: Size }
+
+// The rings whose buttons have the pointer and the keyboard's focus. The last to arrive is last.
+var aims: List<Aim> = []
 
 // The ring that's about to be called, while the solution is being shown.
 var shown_ring: Size? = none
@@ -35,7 +38,7 @@ pub live shown_outcome = if @is_still { @game.outcome() } else { Outcome.dancing
 pub live joined_couples = @movement.joined_couples(@game)
 
 // What would happen if the ring that's aimed at were called.
-live previewed_ring = if @is_watching { @shown_ring } else { @aimed_ring }
+live previewed_ring = if @is_watching { @shown_ring } else { @aims.last()?.ring }
 
 pub live preview = if @previewed_ring is some(ring) and @is_dancing and @is_still {
   some(@game.ruling(ring))
@@ -50,8 +53,12 @@ task follow_address {
   restart on router.url
 
   @listing = address.listing()
-  @aimed_ring = none
   @visit = Visit(@listing.dance)
+
+  // A button that goes doesn't hear that it's been left, and one that stays isn't entered again.
+  ring_count = @listing.dance.floor.rings.size
+  @aims.retain(aim => aim.ring < ring_count)
+
   start_over()
   router.replace(@listing.address())
 }
@@ -79,11 +86,12 @@ task play_ending {
 
 fn wants_motion() -> Bool { not Window.matches_media("(prefers-reduced-motion: reduce)") }
 
-pub fn aim_at(ring: Size) { @aimed_ring = ring }
-
-pub fn stop_aiming_at(ring: Size) {
-  if @aimed_ring == ring { @aimed_ring = none }
+pub fn aim_at(ring: Size, aimer: Aimer) {
+  @aims.retain(aim => aim.aimer != aimer)
+  @aims.push(Aim { aimer, ring })
 }
+
+pub fn stop_aiming_at(ring: Size, aimer: Aimer) { @aims.retain(aim => aim != Aim { aimer, ring }) }
 
 pub fn call(ring: Size) {
   ruling = @visit.call(ring) else return
