@@ -109,6 +109,13 @@ test "the widest floor and the longest tune fit a small phone" {
   expect not tab.overflows_horizontally(css("html"))
 }
 
+test "a window that's both narrow and short isn't cut off at the side" {
+  set_time_limit(60s)
+  tab = open_tab("/?dance=24")
+  tab.resize(320, 454)
+  expect not tab.overflows_horizontally(css("html"))
+}
+
 test "clicking about at random breaks nothing" {
   set_time_limit(120s)
   tab = open_tab("/?dance=11")
