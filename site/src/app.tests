@@ -1,4 +1,4 @@
-import test_tabs { css, open_blank_tab, open_tab, wait }
+import test_tabs { BoundingBox, css, open_blank_tab, open_tab, wait }
 import ./onlooker { Silence, arrows, dance_through, spot_of, standing }
 
 with test_tabs, Speaker = Silence {}
@@ -114,6 +114,39 @@ test "a window that's both narrow and short isn't cut off at the side" {
   tab = open_tab("/?dance=24")
   tab.resize(320, 454)
   expect not tab.overflows_horizontally(css("html"))
+}
+
+fn is_inside(inner: BoundingBox, outer: BoundingBox) -> Bool {
+  // Layout rounds to fractions of a pixel.
+  slack = 0.5
+  inner.x >= outer.x - slack
+    and inner.y >= outer.y - slack
+    and inner.x + inner.width <= outer.x + outer.width + slack
+    and inner.y + inner.height <= outer.y + outer.height + slack
+}
+
+test "nothing that's needed for play is cut off, in a window of any shape" {
+  set_time_limit(120s)
+
+  // These have the longest tune and the widest floor, and Barnaby's call has the longest caption.
+  tab = open_tab(each("/?dance=16", "/?dance=20"))
+  tab.focus("Call B")
+  expect tab.has_text(css(".caption"), "Barnaby!")
+
+  // The sizes include those on each side of where the layout changes.
+  for width in [320, 375, 480, 567, 568, 667, 860, 861, 1280] {
+    for height in [256, 375, 479, 480, 800] {
+      tab.resize(width, height)
+      stage = tab.bounding_box(css(".stage"))
+      too_wide = ["html", ".masthead", ".tune", ".controls", ".message"].filter(
+        part => tab.overflows_horizontally(css(part))
+      )
+      off_stage = [".track", ".guest", ".caption span"].filter(
+        part => not tab.bounding_boxes(css(part)).all(box => is_inside(box, stage))
+      )
+      expect (too_wide + off_stage).map(part => "{part} at {width}×{height}") == []
+    }
+  }
 }
 
 test "clicking about at random breaks nothing" {
