@@ -53,7 +53,7 @@ main { display: grid; grid-template-columns: minmax(0, 1fr) min(23rem, 42vw); ga
 :is(.tune, .couples) > h3 { display: flex; justify-content: space-between; margin: 0 0 0.4rem; font: 400 0.95rem var(--font-sans) }
 
 /* On a narrow screen that isn't a phone on its side, the card's parts go above and below the floor. */
-@media (max-width: 860px) and (min-height: 480px) {
+@media (max-width: 567px), (max-width: 860px) and (min-height: 480px) {
   .page { height: auto; min-height: 100dvh }
   .masthead { padding: 0.4rem 0.75rem; gap: 0 }
   .masthead h1 { font-size: 1.35rem }
@@ -64,7 +64,7 @@ main { display: grid; grid-template-columns: minmax(0, 1fr) min(23rem, 42vw); ga
   .dance-card > .couples { order: 1 }
 }
 
-@media (max-height: 479px) {
+@media (min-width: 568px) and (max-height: 479px) {
   .dance-card { padding: 0.8rem 1rem; outline: none }
   .dance-card > .couples { order: 1 }
 }

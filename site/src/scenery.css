@@ -51,7 +51,7 @@
 @keyframes fall { to { top: 105%; translate: 3rem; rotate: 1 1 1 900deg } }
 @keyframes bowing { to { translate: 5px -11px } }
 
-@media (max-width: 860px) and (min-height: 480px) {
+@media (max-width: 567px), (max-width: 860px) and (min-height: 480px) {
   .stage { height: min(100vw + 5rem, 58dvh); min-height: 21rem; border-radius: 0 }
 }
 

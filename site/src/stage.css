@@ -22,5 +22,5 @@
 @keyframes jump { to { translate: 0 -14px } }
 
 @media (max-height: 479px) {
-  .caption { height: 2.2rem; font-size: 0.8rem }
+  .caption { height: 2.6rem; font-size: 0.8rem }
 }
