@@ -34,3 +34,14 @@ test "the help lists this floor's keys, which do nothing until it's closed" {
   tab.press("a")
   expect tab.is_visible("4 calls left")
 }
+
+test "holding Space on the winning call doesn't go on to press Encore" {
+  tab = open_tab("/?dance=24")
+  for key in ["d", "c", "b", "a", "d", "b"] { tab.press(key) }
+  tab.focus("Call C")
+  tab.key_down("space")
+  wait(5s)
+  tab.key_repeat("space")
+  tab.key_up("space")
+  expect tab.is_visible("Reunited!") and tab.address() == "/?dance=24"
+}
