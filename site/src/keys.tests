@@ -1,6 +1,8 @@
-import test_tabs { css, open_tab, wait }
+import test_tabs { BrowserTab, css, open_tab, wait }
+import ./encores { encore }
 import ./onlooker { Silence, standing }
 import ./speaker { Speaker }
+import ./program
 
 with test_tabs, Speaker = Silence {}
 
@@ -44,4 +46,33 @@ test "holding Space on the winning call doesn't go on to press Encore" {
   tab.key_repeat("space")
   tab.key_up("space")
   expect tab.is_visible("Reunited!") and tab.address() == "/?dance=24"
+}
+
+// Holds it for long enough that the dancers arrive while it's still repeating.
+fn hold(tab: BrowserTab, key: Str) {
+  tab.key_down(key)
+  for _ in 0..3 {
+    wait(600ms)
+    tab.key_repeat(key)
+  }
+
+  tab.key_up(key)
+}
+
+test "a held key does one thing, from a dance's first call to the way on from its win" {
+  set_time_limit(120s)
+  (path, listing) = each(("/?dance=2", program.numbered(2)), ("/?encore=2", encore(2)))
+  key = each("space", "enter")
+  tab = open_tab(path)
+  tab.set_frame_rate(10)
+  for made, ring in (listing?.dance.solution else panic("there's no such dance")) {
+    tab.focus("Call {ring_name(ring)}")
+    hold(tab, key)
+    expect tab.address() == path and tab.count(css(".tune .called")) == made + 1
+  }
+
+  // Space presses a button, but not a link.
+  expect tab.is_visible("Reunited!")
+  hold(tab, if tab.is_visible("Encore!") { key } else { "enter" })
+  expect tab.address() != path and tab.count(css(".tune .called")) == 0
 }
