@@ -70,9 +70,11 @@ view Victory() {
       "Next dance"<Icon name={icons.arrow_right}/>
     </a>
   } else {
+    // The Space that made the winning call may still be down when this takes the focus.
     <button
       class="button primary"
       autofocus
+      on.keydown.space={if event.repeat { event.prevent_default() }}
       on.click={address.go_to_encore(evening.listing.number())}
     >
       "Encore!"<Icon name={icons.dices}/>
