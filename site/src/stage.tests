@@ -26,7 +26,7 @@ table Letter | text: Str {
   d          | "D"
 }
 
-type Step = point(Letter?) | focus(Letter?) | change_floor | call_and_undo
+type Step = point(Letter?) | focus(Letter?) | change_dance | visit_barn | call_and_undo
 type Steps = List<Step> where it.size <= 10
 
 // The letter that the pointer or the focus is on, and the step at which it got there.
@@ -42,12 +42,15 @@ test "the preview is of the letter that was last pointed at or focused, of those
   set_time_limit(120s)
   tab = open_tab("/?dance=5")
   tab.set_frame_rate(4)
-  tab.click("Program")
-  tab.click(css("a[href='?dance=9']"))
-  var pointer = Hold {}, focus = Hold {}, is_in_barn = false
+  for number in [9, 10] {
+    tab.click("Program")
+    tab.click(css("a[href='?dance={number}']"))
+  }
+
+  // The history now has the barn, and then two dances in the kitchen.
+  var pointer = Hold {}, focus = Hold {}, steps_from_barn = 2
   for now, step in steps {
     match step {
-      :point(some(:d)) | :focus(some(:d)) if is_in_barn => continue
       :point(letter) => {
         tab.hover(if letter is some(chosen) { "Call {chosen.text}" } else { css("h1") })
         pointer.move_to(letter, now)
@@ -56,10 +59,16 @@ test "the preview is of the letter that was last pointed at or focused, of those
         tab.focus(if letter is some(chosen) { "Call {chosen.text}" } else { "Program" })
         focus.move_to(letter, now)
       }
-      :change_floor => {
-        if is_in_barn { tab.forward() } else { tab.back() }
-        is_in_barn = not is_in_barn
-        if pointer.letter == :d { pointer = Hold {} }
+      :change_dance => {
+        if steps_from_barn == 2 { tab.back() } else { tab.forward() }
+        steps_from_barn = 3 - steps_from_barn
+      }
+      :visit_barn => {
+        // Its letters are elsewhere on the screen, so the pointer is moved clear of them all.
+        for _ in 0..steps_from_barn { tab.back() }
+        tab.hover(css("h1"))
+        for _ in 0..steps_from_barn { tab.forward() }
+        pointer = Hold {}
         if focus.letter == :d { focus = Hold {} }
       }
       :call_and_undo => {
