@@ -1,5 +1,7 @@
 import icons { Icon }
 import widgets/tooltips
+import ./advice
+import ./arrows
 import ./band
 import ./card
 import ./chooser { Chooser }
@@ -15,10 +17,15 @@ import ./visit { Visit }
 
 with Speaker = WebAudio {}
 
-// Only a call by the player saves stars, so watching can't.
+// Stars are only saved by a call, which only a key or a ring's button makes, so watching saves
+// none.
 claim never uses scorebook.award except [evening.call]
+claim never uses evening.call except [keys.press, arrows.CallButton]
 
-// A new visit forgets any help, so one only begins with the page or at a new address.
+// No hint is worked out without being counted as help.
+claim never uses advice.advise except [Visit.ask_for_hint]
+
+// A new visit forgets any help, so one is only made with the page or at a new address.
 claim never uses Visit.new except [evening.visit, evening.follow_address]
 
 type Sheet = program | help
