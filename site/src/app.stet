@@ -17,8 +17,7 @@ import ./visit { Visit }
 
 with Speaker = WebAudio {}
 
-// Stars are only saved by a call, which only a key or a ring's button makes, so watching saves
-// none.
+// Only a call saves stars, and only a key or a ring's button makes one, so watching saves none.
 claim never uses scorebook.award except [evening.call]
 claim never uses evening.call except [keys.press, arrows.CallButton]
 

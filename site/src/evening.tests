@@ -87,6 +87,23 @@ test "the recorded solution is played from the start, and watching it earns noth
   expect tab.is_visible("0 of 72 stars")
 }
 
+test "each call of a showing is previewed before it's made, wherever the pointer rests" {
+  tab = open_tab("/?dance=24")
+  tab.set_frame_rate(30)
+  tab.click("Show me")
+  tab.hover("Call A")
+  wait(600ms)
+  var made = List<Text>()
+  for ring in ["D", "C", "B", "A", "D", "B", "C"] {
+    expect tab.texts(css(".tune .called")) == made
+    expect tab.texts(css(".hub.part-called .letter")) == [ring]
+    made.push(ring)
+    wait(2200ms)
+  }
+
+  expect tab.texts(css(".tune .called")) == made
+}
+
 test "whatever the player does stops the showing" {
   tab = open_tab("/?dance=5")
   tab.click("Show me")
