@@ -53,6 +53,29 @@ function readHead(shot, circle, unit, angle, hasColor) {
   return lean <= -5 ? "clockwise" : lean >= 5 ? "anticlockwise" : "unseen"
 }
 
+// A ring has an arrowhead in each gap between its places.
+function readHeads(shot, floor, track, hasColor) {
+  const circle = { ...track, radius: floor.radius }, unit = track.width / (2 * floor.radius)
+  return Array.from({ length: floor.places }, (_, gap) => {
+    const angle = floor.firstAngle + (gap + 0.5) * 360 / floor.places
+    return readHead(shot, circle, unit, angle, hasColor)
+  })
+}
+
+// Mid-step, a ring's arrowheads would be about a call that's still to come, so none may show.
+const [midStep] = photograph([{
+  name: "arrows-mid-step",
+  steps: `tab = open_tab("/?dance=5"); tab.press("a"); wait(100ms)`,
+  selectors: [".track"],
+}])
+
+for (const [ring, track] of midStep.boxes[0].entries()) {
+  for (const hasColor of Object.values(hasColorOf)) {
+    const heads = readHeads(midStep, floors.barn, track, hasColor)
+    assert(heads.every(head => head === "unseen"), `ring ${"ABC"[ring]} shows arrows mid-step: ${heads}`)
+  }
+}
+
 const shots = photograph(scenes.map(([floor, step, ways], at) => ({
   name: `arrows-${at}`,
   steps: [`tab = open_tab("/?dance=${floors[floor].dance}")`, step, "wait(2s)"]
@@ -67,11 +90,7 @@ for (const shot of shots) {
   for (const [way, letters] of Object.entries(shot.ways)) {
     for (const letter of letters) {
       const ring = "ABCD".indexOf(letter), where = `ring ${letter} in tmp/screenshots/${shot.name}.png`
-      const track = { ...tracks[ring], radius: floor.radius }
-      const heads = Array.from({ length: floor.places }, (_, gap) => {
-        const angle = floor.firstAngle + (gap + 0.5) * 360 / floor.places
-        return readHead(shot, track, track.width / (2 * floor.radius), angle, hasColorOf[way])
-      })
+      const heads = readHeads(shot, floor, tracks[ring], hasColorOf[way])
       assert.deepEqual(heads, Array(floor.places).fill(way), `the arrowheads of ${where}: ${heads}`)
 
       // A swirl has its head on the right if it's clockwise, and on the left if not.
