@@ -17,3 +17,19 @@ test "a number always gives the same encore, and there are none outside the rang
   expect encore(77) == encore(77) and encore(77)?.dance != encore(83)?.dance
   expect encore(0) is none and encore(1000) is none
 }
+
+// Players share these addresses, so a change in how encores are made mustn't change them unnoticed.
+test "an encore's address goes on meaning the same dance, on every floor" {
+  (number, start) = each(
+    (1, ". . Jasper . Luna . . Kit . . . Goldie Barnaby"),
+    (2, "Luna Barnaby . Rose . Kit Jasper Tom Goldie"),
+    (3, ". . . . Finn Ned Rose Ada Barnaby Tom Pearl . . ."),
+    (4, "Jasper . . Ned Goldie . Luna Barnaby Ada . . . . . Kit ."),
+    (5, ". . . . Ivy Jasper . . . . . . Luna . . Barnaby . Ned . Ada Robin . . ."),
+    (996, "Finn . Barnaby Ivy . . Robin Kit Pearl Goldie"),
+  )
+
+  dancers = encore(number)?.dance.start else panic("it wasn't made")
+  expect dancers.map(dancer => if dancer is :villager(_) { "." } else { dancer.name() }).join(" ")
+    == start
+}
