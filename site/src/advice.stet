@@ -14,17 +14,17 @@ spec fn is_lost_after(game: Game, kept: Int) -> Bool {
   is_hopeless(game.dance.floor, dancers, game.dance.bars - kept)
 }
 
-// Following it wins within the tune, and it takes back no call that could have been kept.
+// Following it wins within the tune, and it takes back no call that could have been kept. Its calls
+// are the fewest that win, or from the very start, they're the recorded solution.
 pub spec fn is_right_for(advice: Advice, game: Game) -> Bool {
   dance = game.dance
   kept = game.calls.size - advice.take_back
-  kept >= 0
-    and reunites(
-      dance.floor,
-      after_calls(dance.floor, dance.start, game.calls[..kept]),
-      advice.then_call,
-    )
+  if kept < 0 { return false }
+  dancers = after_calls(dance.floor, dance.start, game.calls[..kept])
+  reunites(dance.floor, dancers, advice.then_call)
     and kept + advice.then_call.size <= dance.bars
+    and (is_hopeless(dance.floor, dancers, advice.then_call.size - 1)
+      or (kept == 0 and advice.then_call == dance.solution))
     and every later in kept + 1..=game.calls.size { is_lost_after(game, later) }
 }
 
