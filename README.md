@@ -17,6 +17,23 @@ been tried in Chromium. It needs Node 22.15 or later to run or test.
     stet prove             # proves the claims
     stet release           # writes the site to site/dist
 
+## Open questions
+
+The brief doesn't settle these. Each says what the page does today, and what it could do instead.
+
+1. **Should help outlast a reload?** A player can watch Show me, reload, copy it and get three
+   stars. Saving the help would stop that, but that dance could then never earn more than one.
+2. **Should a half-done dance, or an encore's stars, be kept?** A reload or Back loses both, and
+   Start over and Show me drop the calls so far, with no undo. That's ten calls at most.
+3. **Should a call be taken while another is being previewed?** It is, by a letter key or during
+   Show me. A ring that's drawn as pulled anticlockwise may then step clockwise. A first press could
+   just move the preview, or stop the showing.
+4. **Should the colors allow for color blindness?** With deuteranopia, Tom and Rose are as gray as
+   the guests who "can end up anywhere", and the star and moon couples are one blue. Only size and
+   emblems tell them apart. The alternative is a new palette.
+5. **Should one damaged entry cost all the saved stars?** The page then starts with none, and keeps
+   the old text under another key. It could keep the entries that it can read.
+
 ## Where the brief was silent
 
 - The next ring is the next letter, and the last ring pulls A. The two always overlap.
@@ -25,6 +42,8 @@ been tried in Chromium. It needs Node 22.15 or later to run or test.
 - In a shared place, Barnaby is in every ring that shares it.
 - Side by side means in neighboring places on any ring. Barnaby and the guests in gray have no
   partners.
+- The letter that was last pointed at or focused is previewed, of those that still are. During Show
+  me, the call that's coming is previewed instead.
 - A tune has two more calls than the shortest solution. A win on its last call counts.
 - A win earns three stars in the fewest calls, two in more, and one after Hint or Show me. Help is
   forgotten on leaving the dance, and watching earns nothing.
@@ -53,18 +72,21 @@ before anything is drawn or saved.
 - **A dance is won exactly when every couple is side by side.** A call is taken exactly when its
   ring exists, the dance isn't yet won and the tune has a bar left.
 - **A hint is right for as long as it's kept,** whatever the player does next. Its plan wins within
-  the tune, and only takes back calls after which no win was possible. Its wording, and that its
-  plan is the shortest, are only tested.
+  the tune, and only takes back calls after which no win was possible. The plan has the fewest calls
+  from there, or from the very start it's the recorded solution. Its wording is only tested.
 - **Help is never forgotten during a visit to a dance,** and only Hint and Show me count as help.
-  The compiler checks that a visit begins only where the page loads or follows its address. That
-  the address doesn't change by itself, or when the same dance is chosen again, is only tested.
+  The compiler checks that only Hint asks for advice, and that `Visit.new` is only called where the
+  page loads or follows its address. That no handler swaps the visit for another in some other way
+  is only tested. So is that the address doesn't change by itself, or when the same dance is chosen
+  again.
 - **Only a win earns stars:** one after help, and otherwise three in no more calls than the recorded
   solution, or two in more. Watching earns none.
 - **A result raises its own dance's stars to the better of the two, and changes no other's.**
-  Passing it the right dance and stars, and saving them, are only tested.
+  The compiler checks that only a call by a key or a ring's button awards any. Passing it the right
+  dance and stars, and saving them, are only tested.
 
 The claims about a recorded solution, a kept hint and play after an undo assume that replaying the
-calls returns. It's proved to end, but not to fit on the stack.
+calls returns. It's proved to end, but not to fit on the stack. The longest tune has ten calls.
 
 ## What's checked as it runs
 
@@ -79,14 +101,18 @@ calls returns. It's proved to end, but not to fit on the stack.
   the dancers, and each arrow's shape and rotation, and check every call against what its arrows
   showed.
 - That the arrows can be seen. site/test/arrows.mjs reads their colors and directions from
-  screenshots of each floor, of three previews and of a phone.
+  screenshots of each floor, of three previews and of a phone, and sees that a ring has no
+  arrowheads in mid-step.
+- Which call is previewed, under random moves of the pointer and the focus, and all through Show me.
 - That partners share a color and an emblem that nobody else has. site/test/partners.mjs reads the
   colors from a screenshot. No test allows for color blindness, beyond the emblems.
 - The page as a whole, which is played at random beside a plain model of the rules above.
 - The floors. Each ring is clockwise on the screen, and dancers who look side by side are.
 - The animation, including calls that come faster than the dancers, and changing dance in mid-step.
 - Saved stars, for each of the 24 dances, and the names that they're saved by.
-- The counts on the card, the keys, touch, addresses, two tabs at once, and fitting a phone.
+- That an encore's address goes on meaning the same dance, for one encore on each floor.
+- The counts on the card, the keys and holding them, touch, addresses and two tabs at once.
+- That nothing is cut off, in windows from 320 by 256 to 1280 by 800.
 - The notes that each call plays, and muting. No test judges how the music sounds.
 
 ## The code
