@@ -21,7 +21,7 @@ with Speaker = WebAudio {}
 claim never uses scorebook.award except [evening.call]
 claim never uses evening.call except [keys.press, arrows.CallButton]
 
-// No hint is worked out without being counted as help.
+// Advice is only asked for where it's counted as help.
 claim never uses advice.advise except [Visit.ask_for_hint]
 
 // A new visit forgets any help, so one is only made with the page or at a new address.
