@@ -94,7 +94,7 @@ pub fn aim_at(ring: Size, aimer: Aimer) {
 pub fn stop_aiming_at(ring: Size, aimer: Aimer) { @aims.retain(aim => aim != Aim { aimer, ring }) }
 
 pub fn call(ring: Size) {
-  ruling = @visit.call(ring) else return
+  ruling = @visit.call(ring, @preview) else return
   take_over()
   perform(ruling)
   if @stars > 0 { scorebook.award(@listing, @stars) }

@@ -1,7 +1,8 @@
 // What a press of a ring does, which depends on how that ring is drawn.
-import test_tabs { BrowserTab, css, open_blank_tab, open_tab, wait }
-import ./onlooker { Silence, arrows, standing }
+import test_tabs { BrowserTab, becomes_true, css, open_blank_tab, open_tab, wait }
+import ./onlooker { Silence, arrows, standing, swirl }
 import ./speaker { Speaker }
+import ./venues { ring_name }
 
 with test_tabs, Speaker = Silence {}
 
@@ -63,4 +64,79 @@ test "a tap on a pulled ring stops a showing, which still counts as help" {
   for _ in 0..2 { tab.tap("Call B") }
   wait(3s)
   expect tab.is_visible("Reunited!") and tab.count(css(".message .earned")) == 1
+}
+
+type Means = letter_key | enter | click | tap
+
+// Presses a ring once the dancers are still, and checks what happens against how it was drawn.
+fn check_press(tab: BrowserTab, ring: Str, means: Means) {
+  expect becomes_true(20s, () => tab.count(css(".is-turning")) == 0)
+  button = "Call {ring}"
+  if tab.is_disabled(button) { return }
+  if means == :enter { tab.focus(button) }
+  if means == :click { tab.hover(button) }
+  way = arrows(tab, ring)
+  expect swirl(tab, ring) == way
+  is_pulled = tab.texts(css(".hub-{ring} .pull")) == ["pulled"]
+  calls = tab.texts(css(".tune .called"))
+
+  match means {
+    :letter_key => tab.press(ring.lower_ascii())
+    :enter => tab.press("enter")
+    :click => tab.click(button)
+    :tap => tab.tap(button)
+  }
+
+  expect not tab.is_visible("The recorded solution")
+  if is_pulled {
+    expect tab.texts(css(".tune .called")) == calls and tab.count(css(".is-turning")) == 0
+    expect tab.texts(css(".hub.part-called .letter")) == [ring]
+  } else {
+    expect tab.texts(css(".tune .called")) == calls + [ring]
+    expect tab.count(css(".ring-{ring}.is-turning.{way}")) == 1
+  }
+}
+
+type RingNumber = Int where 0 <= it < 4
+type MouseOrKey = Means where it != :tap
+type Step = point(RingNumber) | focus(RingNumber) | press(RingNumber, MouseOrKey) | undo | show_me
+type Steps = List<Step> where it.size <= 12
+
+test "a press does what its ring was showing, whatever came before" (steps: Steps) {
+  set_time_limit(120s)
+
+  // In the hall, Barnaby starts in a shared place.
+  (number, ring_count) = each((2, 2), (24, 4))
+  tab = open_tab("/?dance={number}")
+  tab.set_frame_rate(4)
+  for step in steps {
+    match step {
+      :point(ring) => tab.hover("Call {ring_name(ring % ring_count)}")
+      :focus(ring) => tab.focus("Call {ring_name(ring % ring_count)}")
+      :press(ring, means) => check_press(tab, ring_name(ring % ring_count), means)
+      :undo => tab.press("z")
+      :show_me => tab.click("Show me")
+    }
+  }
+}
+
+test "a tap does what its ring was showing before the finger came, whatever pulls that ring" {
+  set_time_limit(120s)
+  tab = open_touch_screen("/?dance=24")
+  tab.set_frame_rate(4)
+
+  // C pulls D, and D pulls A.
+  match each("pointer", "focus", "showing", "press") {
+    "pointer" => tab.hover("Call D")
+    "focus" => tab.focus("Call D")
+    "showing" => tab.tap("Show me")
+    else => {
+      tab.focus("Call C")
+      check_press(tab, "D", :tap)
+    }
+  }
+
+  expect tab.texts(css(".hub-A .pull")) == ["pulled"]
+  for _ in 0..2 { check_press(tab, "A", :tap) }
+  expect tab.texts(css(".tune .called")) == ["A"]
 }

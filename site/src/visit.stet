@@ -4,6 +4,7 @@ import ./calls { Ruling }
 import ./dance { Dance }
 import ./game { Game }
 import ./progress { Stars, stars_for }
+import ./signs { way_shown }
 
 pub type Visit {
   pub readonly game: Game,
@@ -47,8 +48,9 @@ pub fn Visit.stars(self) -> Stars {
   stars_for(@game, @was_helped)
 }
 
-// The player's call. Returns what it did, or none if the game didn't take it.
-pub fn Visit.call(edit self, ring: Size) -> Ruling? {
+// The player's call, made while the arrows show `preview`. Returns what it did, or none if the game
+// didn't take it.
+pub fn Visit.call(edit self, ring: Size, preview: Ruling?) -> Ruling? {
   claim (result is not none)
     == (old @game.outcome() == :dancing and ring < @game.dance.floor.rings.size)
   claim match result {
@@ -57,6 +59,9 @@ pub fn Visit.call(edit self, ring: Size) -> Ruling? {
       and not @is_watching
     none => identical(self, old self)
   }
+
+  // A ring that the player calls never steps against the arrows that it was showing.
+  claim if result is some(ruling) { ruling.called.way == way_shown(old @game, preview, ring) }
 
   ruling = try @game.call(ring)
   @advice = none
