@@ -25,14 +25,18 @@ The brief doesn't settle these. Each says what the page does today, and what it 
    stars. Saving the help would stop that, but that dance could then never earn more than one.
 2. **Should a half-done dance, or an encore's stars, be kept?** A reload or Back loses both, and
    Start over and Show me drop the calls so far, with no undo. That's ten calls at most.
-3. **Should a call be taken while another is being previewed?** It is, by a letter key or during
-   Show me. A ring that's drawn as pulled anticlockwise may then step clockwise. A first press could
-   just move the preview, or stop the showing.
-4. **Should the colors allow for color blindness?** With deuteranopia, Tom and Rose are as gray as
+3. **Should the colors allow for color blindness?** With deuteranopia, Tom and Rose are as gray as
    the guests who "can end up anywhere", and the star and moon couples are one blue. Only size and
    emblems tell them apart. The alternative is a new palette.
-5. **Should one damaged entry cost all the saved stars?** The page then starts with none, and keeps
+4. **Should one damaged entry cost all the saved stars?** The page then starts with none, and keeps
    the old text under another key. It could keep the entries that it can read.
+
+## Rules that the owner has settled
+
+- **Pressing a ring that's drawn as pulled makes no call,** whether by key, click or tap. It stops
+  any showing of the solution and previews that ring's own call, which the next press makes. That
+  preview lasts until a call, Undo, Start over, Show me or a change of dance, or until the pointer
+  or the focus next arrives at a letter. Every other press calls at once.
 
 ## Where the brief was silent
 
@@ -44,6 +48,9 @@ The brief doesn't settle these. Each says what the page does today, and what it 
   partners.
 - The letter that was last pointed at or focused is previewed, of those that still are. During Show
   me, the call that's coming is previewed instead.
+- A finger or a pen previews a letter while it's on it, and then leaves the preview as it found it.
+  So a tap goes by how its ring was drawn before the finger came.
+- A press's preview outlasts Hint, and the Undo key when there's nothing to undo.
 - A tune has two more calls than the shortest solution. A win on its last call counts.
 - A win earns three stars in the fewest calls, two in more, and one after Hint or Show me. Help is
   forgotten on leaving the dance, and watching earns nothing.
@@ -63,14 +70,20 @@ before anything is drawn or saved.
 - **The decision that's given out beforehand is the one that's carried out:** which rings turn, which
   way and in what order. The direction that's worked out for each of those rings' arrows agrees with
   it. Which call the page previews, and drawing the arrows, are only tested.
+- **A ring that the player calls never steps against the direction that was worked out for its
+  arrows,** whatever is previewed. That a press is given the preview that's on the screen is only
+  tested.
+- **A press of the ring that the preview pulls moves nobody and uses none of the tune,** and it ends
+  any watching. That it then moves the preview is only tested.
 - **An undo takes back just the last call,** reports what that call had done, and always lets play
   go on.
 - **No dance can exist without a recorded solution that fits its tune** and reunites every couple.
   That's because the solution is checked each time that a dance is made. Show me makes those calls
   and no others. That the 24 dances and all 999 encores pass the check, and that their solutions are
   the shortest, is tested.
-- **A dance is won exactly when every couple is side by side.** A call is taken exactly when its
-  ring exists, the dance isn't yet won and the tune has a bar left.
+- **A dance is won exactly when every couple is side by side.** A press makes its call exactly when
+  its ring exists and isn't pulled in the preview, the dance isn't yet won and the tune has a bar
+  left.
 - **A hint is right for as long as it's kept,** whatever the player does next. Its plan wins within
   the tune, and only takes back calls after which no win was possible. The plan has the fewest calls
   from there, or from the very start it's the recorded solution. Its wording is only tested.
@@ -104,6 +117,8 @@ calls returns. It's proved to end, but not to fit on the stack. The longest tune
   screenshots of each floor, of three previews and of a phone, and sees that a ring has no
   arrowheads in mid-step.
 - Which call is previewed, under random moves of the pointer and the focus, and all through Show me.
+- That a key, a click or a tap does what its ring was showing, and what ends a press's preview. No
+  test uses a pen.
 - That partners share a color and an emblem that nobody else has. site/test/partners.mjs reads the
   colors from a screenshot. No test allows for color blindness, beyond the emblems.
 - The page as a whole, which is played at random beside a plain model of the rules above.

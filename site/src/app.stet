@@ -18,8 +18,8 @@ import ./visit { Visit }
 with Speaker = WebAudio {}
 
 // Only a call saves stars, and only a key or a ring's button makes one, so watching saves none.
-claim never uses scorebook.award except [evening.call]
-claim never uses evening.call except [keys.press, arrows.CallButton]
+claim never uses scorebook.award except [evening.press]
+claim never uses evening.press except [keys.press, arrows.CallButton]
 
 // Advice is only asked for where it's counted as help.
 claim never uses advice.advise except [Visit.ask_for_hint]

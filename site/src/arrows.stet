@@ -1,5 +1,5 @@
 // The arrows that show what each call would do, and the buttons that make the calls.
-import ./evening
+import ./evening { Aimer }
 import ./floor { Way }
 import ./geometry { Circle }
 import ./signs { part_in }
@@ -43,6 +43,10 @@ view Arrowhead(circle: Circle, angle: F64, way: Way) {
   </g>
 }
 
+fn aimer_of(event: PointerEvent) -> Aimer {
+  if event.touch or event.pen { :finger } else { :pointer }
+}
+
 pub view CallButton(ring: Size) {
   if ring >= evening.plan.circles.size { return }
 
@@ -59,12 +63,12 @@ pub view CallButton(ring: Size) {
     aria-label="Call {ring_name(ring)}"
     aria-description={if evening.is_dancing { words.describe_ruling(ruling) }}
     aria-disabled={not evening.is_dancing}
-    on.click={evening.call(ring)}
-    on.keydown.enter.prevent={if not event.repeat { evening.call(ring) }}
-    on.keydown.space.prevent={if not event.repeat { evening.call(ring) }}
+    on.click={evening.press(ring)}
+    on.keydown.enter.prevent={if not event.repeat { evening.press(ring) }}
+    on.keydown.space.prevent={if not event.repeat { evening.press(ring) }}
     on.mousedown.prevent={}
-    on.pointerenter={evening.aim_at(ring, :pointer)}
-    on.pointerleave={evening.stop_aiming_at(ring, :pointer)}
+    on.pointerenter={evening.aim_at(ring, aimer_of(event))}
+    on.pointerleave={evening.stop_aiming_at(ring, aimer_of(event))}
     on.focus={evening.aim_at(ring, :focus)}
     on.blur={evening.stop_aiming_at(ring, :focus)}
   >

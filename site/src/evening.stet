@@ -13,10 +13,11 @@ pub var listing = address.listing()
 var visit = Visit(@listing.dance)
 pub var movement = Motion {}
 
-pub type Aimer = pointer | focus
+// A `press` aims at a ring that was drawn as pulled. A pen counts as a `finger`.
+pub type Aimer = pointer | focus | finger | press
 data Aim { aimer: Aimer, ring: Size }
 
-// The rings whose buttons have the pointer and the keyboard's focus. The last to arrive is last.
+// The ring that each aimer is on, if any. The last to arrive is last.
 var aims: List<Aim> = []
 
 // The ring that's about to be called, while the solution is being shown.
@@ -87,17 +88,31 @@ task play_ending {
 fn wants_motion() -> Bool { not Window.matches_media("(prefers-reduced-motion: reduce)") }
 
 pub fn aim_at(ring: Size, aimer: Aimer) {
-  @aims.retain(aim => aim.aimer != aimer)
+  // A finger comes and goes before its tap is heard. It has to leave the preview as it found it, so
+  // that the tap is judged by the arrows that the player saw.
+  if aimer != :finger { drop_aim(:press) }
+  drop_aim(aimer)
   @aims.push(Aim { aimer, ring })
 }
 
+fn drop_aim(aimer: Aimer) { @aims.retain(aim => aim.aimer != aimer) }
+
 pub fn stop_aiming_at(ring: Size, aimer: Aimer) { @aims.retain(aim => aim != Aim { aimer, ring }) }
 
-pub fn call(ring: Size) {
-  ruling = @visit.call(ring, @preview) else return
-  take_over()
-  perform(ruling)
-  if @stars > 0 { scorebook.award(@listing, @stars) }
+pub fn press(ring: Size) {
+  match @visit.press(ring, @preview) {
+    :called(ruling) => {
+      take_over()
+      drop_aim(:press)
+      perform(ruling)
+      if @stars > 0 { scorebook.award(@listing, @stars) }
+    }
+    :only_previewed => {
+      take_over()
+      aim_at(ring, :press)
+    }
+    :refused => return
+  }
 }
 
 // Dances and plays the call that has just been made.
@@ -110,11 +125,13 @@ fn perform(ruling: Ruling) {
 pub fn undo() {
   ruling = @visit.undo() else return
   take_over()
+  drop_aim(:press)
   if wants_motion() { @movement.show_undo(ruling) }
 }
 
 pub fn start_over() {
   take_over()
+  drop_aim(:press)
   @visit.start_over()
   @movement = Motion {}
 }

@@ -67,6 +67,10 @@ pub fn Game.ruling(self, ring: Size) -> Ruling {
   rule_on(@dance.floor, @dancers(), ring)
 }
 
+pub fn Game.can_call(self, ring: Size) -> Bool {
+  @outcome() == :dancing and ring < @dance.floor.rings.size
+}
+
 // Returns what the call did, or none if the dance is over or has no such ring.
 pub fn Game.call(edit self, ring: Size) -> Ruling? {
   claim (result is not none) == (old @outcome() == :dancing and ring < @dance.floor.rings.size)
@@ -84,7 +88,7 @@ pub fn Game.call(edit self, ring: Size) -> Ruling? {
 
   claim identical(@dance, old @dance)
 
-  if @outcome() != :dancing or ring >= @dance.floor.rings.size { return none }
+  if not @can_call(ring) { return none }
   ruling = @ruling(ring)
   @calls.push(ring)
   proof one_more_call(@dance.floor, @dance.start, old @calls, ring)

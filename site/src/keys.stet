@@ -26,7 +26,7 @@ pub fn press(key: KeyEvent) {
   if key.repeat { return }
   chosen = @listener.press(key, @commands) else return
   match chosen {
-    :call(ring) => evening.call(ring)
+    :call(ring) => evening.press(ring)
     :undo => evening.undo()
     :start_over => evening.start_over()
     :hint => evening.ask_for_hint()

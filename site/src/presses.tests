@@ -14,6 +14,7 @@ fn open_touch_screen(path: Str) -> BrowserTab {
 }
 
 fn caption(tab: BrowserTab) -> Text { tab.texts(css(".caption")).join("") }
+fn previewed(tab: BrowserTab) -> Text { tab.texts(css(".hub.part-called .letter")).join(" ") }
 
 test "the first press of a pulled ring previews its own call, and the next makes it" {
   tab = open_tab("/?dance=2")
@@ -66,6 +67,86 @@ test "a tap on a pulled ring stops a showing, which still counts as help" {
   expect tab.is_visible("Reunited!") and tab.count(css(".message .earned")) == 1
 }
 
+test "a click on a pulled ring stops a showing, and the next click calls that ring" {
+  tab = open_tab("/?dance=2")
+  tab.click("Show me")
+  for left in [4, 3] {
+    tab.click("Call A")
+    wait(5s)
+    expect tab.is_visible("{left} calls left") and caption(tab) == "A steps clockwise."
+  }
+}
+
+// Dance 9 after one call, with the pointer on B, and C previewed because it was pressed.
+fn open_with_pressed_preview() -> BrowserTab {
+  tab = open_tab("/?dance=10")
+  tab.click("Program")
+  tab.click(css("a[href='?dance=9']"))
+  tab.press("d")
+  wait(1s)
+  tab.hover("Call B")
+  tab.press("c")
+  expect previewed(tab) == "C" and tab.is_visible("3 calls left")
+  tab
+}
+
+test "a press's preview ends with a call, Undo, Start over or a change of dance" {
+  tab = open_with_pressed_preview()
+  key = each("a", "c", "z", "r", "back")
+  if key == "back" { tab.back() } else { tab.press(key) }
+  wait(2s)
+  expect previewed(tab) == "B"
+}
+
+test "a press's preview ends with Show me, and doesn't come back when that's stopped" {
+  tab = open_with_pressed_preview()
+  tab.press_in("Show me", "enter")
+  tab.press("h")
+  expect previewed(tab) == "B" and tab.is_visible("The fiddler whispers")
+}
+
+test "a press's preview ends for good when the pointer or the focus arrives at any letter" {
+  tab = open_with_pressed_preview()
+  tab.hover(css("h1"))
+  letter = each("A", "C")
+  by_pointer = each(true, false)
+  for (target, expected) in [("Call {letter}", letter), ("Program", "")] {
+    if by_pointer { tab.hover(target) } else { tab.focus(target) }
+    expect previewed(tab) == expected
+  }
+}
+
+test "a press's preview outlasts a hint, and the pointer's leaving" {
+  tab = open_with_pressed_preview()
+  tab.click("Hint")
+  wait(5s)
+  expect previewed(tab) == "C"
+}
+
+test "a pointer that's resting on a tag doesn't arrive again when a press redraws that tag" {
+  set_time_limit(60s)
+
+  // Here Barnaby starts in both rings, so each pulls the other.
+  tab = open_tab("/?encore=996")
+  tag = css(".hub-B .pull")
+  box = tab.bounding_box(tag)
+  tab.hover(tag)
+  tab.press("a")
+  tab.point_at(tag, box.width / 2.0 + 1.0, box.height / 2.0)
+  expect previewed(tab) == "A"
+  tab.press("a")
+  expect tab.texts(css(".tune .called")) == ["A"]
+}
+
+test "a finger that's held on a letter previews it" {
+  set_time_limit(60s)
+  tab = open_touch_screen("/?dance=2")
+  tab.finger_down("Call B", 50.0, 50.0)
+  expect previewed(tab) == "B"
+  tab.cancel_touch()
+  expect previewed(tab) == "" and tab.is_visible("4 calls left")
+}
+
 type Means = letter_key | enter | click | tap
 
 // Presses a ring once the dancers are still, and checks what happens against how it was drawn.
@@ -83,14 +164,15 @@ fn check_press(tab: BrowserTab, ring: Str, means: Means) {
   match means {
     :letter_key => tab.press(ring.lower_ascii())
     :enter => tab.press("enter")
-    :click => tab.click(button)
+    // A real click would move the test to Chromium, which is too slow for hundreds of runs.
+    :click => tab.fire_event(button, "click")
     :tap => tab.tap(button)
   }
 
   expect not tab.is_visible("The recorded solution")
   if is_pulled {
     expect tab.texts(css(".tune .called")) == calls and tab.count(css(".is-turning")) == 0
-    expect tab.texts(css(".hub.part-called .letter")) == [ring]
+    expect previewed(tab) == ring
   } else {
     expect tab.texts(css(".tune .called")) == calls + [ring]
     expect tab.count(css(".ring-{ring}.is-turning.{way}")) == 1
@@ -115,7 +197,7 @@ test "a press does what its ring was showing, whatever came before" (steps: Step
       :focus(ring) => tab.focus("Call {ring_name(ring % ring_count)}")
       :press(ring, means) => check_press(tab, ring_name(ring % ring_count), means)
       :undo => tab.press("z")
-      :show_me => tab.click("Show me")
+      :show_me => tab.fire_event("Show me", "click")
     }
   }
 }

@@ -72,6 +72,7 @@ test "the preview is of the letter that was last pointed at or focused, of those
         if focus.letter == :d { focus = Hold {} }
       }
       :call_and_undo => {
+        if tab.texts(css(".hub-A .pull")) == ["pulled"] { tab.press("a") }
         for key in ["a", "z"] { tab.press(key) }
         wait(3s)
       }

@@ -48,25 +48,35 @@ pub fn Visit.stars(self) -> Stars {
   stars_for(@game, @was_helped)
 }
 
-// The player's call, made while the arrows show `preview`. Returns what it did, or none if the game
-// didn't take it.
-pub fn Visit.call(edit self, ring: Size, preview: Ruling?) -> Ruling? {
-  claim (result is not none)
-    == (old @game.outcome() == :dancing and ring < @game.dance.floor.rings.size)
+// What came of pressing a ring.
+pub type Press = called(Ruling) | only_previewed | refused
+
+// The player presses a ring, while the arrows show `preview`.
+pub fn Visit.press(edit self, ring: Size, preview: Ruling?) -> Press {
+  spec can_call = old @game.outcome() == :dancing and ring < (old @game).dance.floor.rings.size
+  claim (result != :refused) == can_call
+  claim (result == :only_previewed) == (can_call and preview?.pulled?.ring == ring)
   claim match result {
-    some(ruling) => ruling == (old @game).ruling(ring)
+    :called(ruling) => ruling == (old @game).ruling(ring)
       and @game.calls == old @game.calls + [ring]
       and not @is_watching
-    none => identical(self, old self)
+    // Nobody moves, and none of the tune is used.
+    :only_previewed => identical(@game, old @game) and @advice == old @advice and not @is_watching
+    :refused => identical(self, old self)
   }
 
   // A ring that the player calls never steps against the arrows that it was showing.
-  claim if result is some(ruling) { ruling.called.way == way_shown(old @game, preview, ring) }
+  claim if result is :called(ruling) { ruling.called.way == way_shown(old @game, preview, ring) }
 
-  ruling = try @game.call(ring)
+  if @game.can_call(ring) and preview?.pulled?.ring == ring {
+    @is_watching = false
+    return :only_previewed
+  }
+
+  ruling = @game.call(ring) else return :refused
   @advice = none
   @is_watching = false
-  ruling
+  :called(ruling)
 }
 
 pub fn Visit.undo(edit self) -> Ruling? {
