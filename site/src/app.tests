@@ -91,6 +91,16 @@ test "a screen reader is told who's in each ring, and what each call would do" {
   expect tab.attribute("Call A", "aria-description") == "A steps clockwise."
 }
 
+test "a screen reader is told which way a ring's own call goes, while a call can be made" {
+  tab = open_tab("/?dance=2")
+  expect tab.name_of(css(".ring-B"))
+    == "Ring B goes anticlockwise and pulls A. In clockwise order: Villager 6, Barnaby, Villager 8, Villager 9, Villager 2, Ned"
+  tab.hover("Call B")
+  expect tab.name_of(css(".ring-A")).starts_with("Ring A goes clockwise. In clockwise order:")
+  dance_through(tab, "BB")
+  expect tab.name_of(css(".ring-B")).starts_with("Ring B. In clockwise order:")
+}
+
 test "a tap makes its call, and leaves no preview behind" {
   set_time_limit(60s)
   tab = open_blank_tab()
