@@ -11,6 +11,10 @@ fn names_drawn(tab: BrowserTab, venue: Venue) -> List<Text> {
   standing(tab, venue).words().list().map(name => Text(name))
 }
 
+fn spoken(tab: BrowserTab, ring: Str) -> Text {
+  tab.attribute(css(".ring-{ring}"), "aria-label") else panic("ring {ring} has no label")
+}
+
 // A plain model of one step, which shares no code with the game's.
 fn stepped(names: [Text], places: [Size], way: Str) -> List<Text> {
   var moved: List<Text> = names
@@ -34,7 +38,12 @@ fn check_call(tab: BrowserTab, venue: Venue, ring: Size) {
   expect tab.texts(css(".hub-{letter} .pull")).join("")
     == (if has_barnaby { "pulls {next_letter}" } else { "" })
 
+  // A screen reader is told what the arrows show at rest, whatever is previewed.
+  expect spoken(tab, letter).starts_with("Ring {letter} goes {way}")
+  at_rest = (spoken(tab, letter), spoken(tab, next_letter))
   tab.hover("Call {letter}")
+  expect (spoken(tab, letter), spoken(tab, next_letter)) == at_rest
+
   expect arrowheads(tab, letter) == List.filled(venue.ring_size, way) and swirl(tab, letter) == way
   expect tab.texts(css(".caption")) == [
     if has_barnaby {

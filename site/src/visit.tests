@@ -154,6 +154,23 @@ fn Model.check_card(self, tab: BrowserTab) {
   )
 }
 
+fn Model.check_spoken_rings(self, tab: BrowserTab) {
+  (rings, names) = (@rings(), @names_after(@calls))
+  for ring, places in rings {
+    guests = places.map(place => names[place])
+    call = if @wins(@calls) or @calls.size == @bars() {
+      ""
+    } else if guests.has("Barnaby") {
+      " goes anticlockwise and pulls {letters[(ring + 1) % rings.size]}"
+    } else {
+      " goes clockwise"
+    }
+
+    expect tab.attribute(css(".ring-{letters[ring]}"), "aria-label")
+      == "Ring {letters[ring]}{call}. In clockwise order: {guests.join(", ")}"
+  }
+}
+
 fn Model.check_picture(self, tab: BrowserTab) {
   names = @names_after(@calls).map(name => if name.starts_with("Villager") { "." } else { name })
   expect standing(tab, @listing.venue) == names.join(" ")
@@ -171,6 +188,7 @@ fn play_through(number: Int, steps: [Step]) {
   for step in steps + [:pause] {
     model.play(tab, step)
     model.check_card(tab)
+    model.check_spoken_rings(tab)
   }
 }
 
