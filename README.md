@@ -37,6 +37,8 @@ The brief doesn't settle these. Each says what the page does today, and what it 
   any showing of the solution and previews that ring's own call, which the next press makes. That
   preview lasts until a call, Undo, Start over, Show me or a change of dance, or until the pointer
   or the focus next arrives at a letter. Every other press calls at once.
+- **A screen reader is told each ring's own call,** whatever is previewed, as in "Ring B goes
+  anticlockwise and pulls A. In clockwise order: …". When no call can be made, it's told of none.
 
 ## Where the brief was silent
 
@@ -119,6 +121,7 @@ calls returns. It's proved to end, but not to fit on the stack. The longest tune
 - Which call is previewed, under random moves of the pointer and the focus, and all through Show me.
 - That a key, a click or a tap does what its ring was showing, and what ends a press's preview. No
   test uses a pen.
+- What a screen reader is told of each ring, beside both the arrows and the plain model.
 - That partners share a color and an emblem that nobody else has. site/test/partners.mjs reads the
   colors from a screenshot. No test allows for color blindness, beyond the emblems.
 - The page as a whole, which is played at random beside a plain model of the rules above.

@@ -87,7 +87,7 @@ test "a screen reader is told who's in each ring, and what each call would do" {
   tab = open_tab("/")
   dance_through(tab, "A")
   expect tab.attribute(css(".ring-B"), "aria-label")
-    == "Ring B, clockwise: Villager 6, Villager 7, Barnaby, Ned, Villager 1, Ada"
+    == "Ring B goes anticlockwise and pulls A. In clockwise order: Villager 6, Villager 7, Barnaby, Ned, Villager 1, Ada"
   expect tab.attribute("Call A", "aria-description") == "A steps clockwise."
 }
 

@@ -15,7 +15,14 @@ pub table prompt(outcome: Outcome) -> Str {
 pub fn describe_ring(game: Game, ring: Size) -> Text {
   dancers = game.dancers()
   names = game.dance.floor.rings[ring].places.map(place => dancers[place].name())
-  "Ring {ring_name(ring)}, clockwise: {names.join(", ")}"
+  call = if game.can_call(ring) { " {describe_own_call(game.ruling(ring))}" } else { "" }
+  "Ring {ring_name(ring)}{call}. In clockwise order: {names.join(", ")}"
+}
+
+fn describe_own_call(ruling: Ruling) -> Text {
+  goes = "goes {ruling.called.way.name}"
+  pulled = ruling.pulled else return goes
+  "{goes} and pulls {ring_name(pulled.ring)}"
 }
 
 pub fn describe_listing(listing: Listing) -> Text {
