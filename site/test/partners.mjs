@@ -3,6 +3,7 @@
 // emblem, but not the colors that the styles give them.
 import assert from "node:assert/strict"
 import { photograph } from "./lib/photograph.mjs"
+import { distance } from "./lib/vision.mjs"
 
 const couples = [
   ["Ned", "Ada"], ["Tom", "Rose"], ["Kit", "Goldie"], ["Robin", "Ivy"], ["Jasper", "Luna"],
@@ -60,3 +61,10 @@ for (const [lead, follow] of couples) {
 
   others.push(lead)
 }
+
+const alike = [["Tom", "Villager 0"], ["Jasper", "Ada"]].flatMap(([one, other]) => {
+  const apart = distance(outfitOf(one).dress, outfitOf(other).dress, "deuteranopia")
+  return apart >= 20 ? [] : [`${one} and ${other} are ${apart.toFixed(1)} apart with deuteranopia`]
+})
+
+assert.deepEqual(alike, [])
