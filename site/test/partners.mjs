@@ -3,7 +3,7 @@
 // emblem, but not the colors that the styles give them.
 import assert from "node:assert/strict"
 import { photograph } from "./lib/photograph.mjs"
-import { distance } from "./lib/vision.mjs"
+import { contrast, distance, visions } from "./lib/vision.mjs"
 
 const couples = [
   ["Ned", "Ada"], ["Tom", "Rose"], ["Kit", "Goldie"], ["Robin", "Ivy"], ["Jasper", "Luna"],
@@ -11,12 +11,16 @@ const couples = [
 ]
 
 const names = [...couples.flat(), "Barnaby", "Villager 0"]
-const [shot] = photograph([{
+const [shot, ...floors] = photograph([{
   name: "partners",
   // Barnaby would wobble otherwise.
   steps: `tab = open_tab("/?dance=24"); tab.set_reduced_motion(true); wait(1s)`,
   selectors: names.map(name => `.guest[data-name='${name}'] .shadow`),
-}])
+}, ...["yard", "barn", "kitchen", "orchard", "green", "hall"].map((venue, at) => ({
+  name: `floor-${venue}`,
+  steps: `tab = open_tab("/?dance=${4 * (at + 1)}"); wait(1s)`,
+  selectors: [`.venue-${venue} .guest .shadow`],
+}))])
 
 // Colors that are this far apart are easy to tell from each other.
 const isUnlike = (one, other) => Math.hypot(...one.map((value, at) => value - other[at])) > 75
@@ -62,9 +66,41 @@ for (const [lead, follow] of couples) {
   others.push(lead)
 }
 
-const alike = [["Tom", "Villager 0"], ["Jasper", "Ada"]].flatMap(([one, other]) => {
-  const apart = distance(outfitOf(one).dress, outfitOf(other).dress, "deuteranopia")
-  return apart >= 20 ? [] : [`${one} and ${other} are ${apart.toFixed(1)} apart with deuteranopia`]
-})
+// The floor just in front of a guest. A ring's line may cross it, so this takes the median.
+function groundBy(floor, shadow) {
+  const unit = shadow.width / 50
+  const row = Array.from({ length: 61 }, (_, at) => {
+    return floor.colorAt(shadow.x + (at - 30) * unit, shadow.y + 10 * unit)
+  })
 
-assert.deepEqual(alike, [])
+  return [0, 1, 2].map(channel => row.map(color => color[channel]).sort((a, b) => a - b)[30])
+}
+
+const faults = []
+function expectAtLeast(least, found, what) {
+  if (!(found >= least)) faults.push(`${what} is ${found.toFixed(1)}, which is under ${least}`)
+}
+
+const leads = couples.map(([lead]) => lead)
+for (const [at, lead] of leads.entries()) {
+  const { dress, emblem } = outfitOf(lead)
+  for (const vision of visions) {
+    for (const other of ["Villager 0", ...leads.slice(0, at)]) {
+      const apart = distance(dress, outfitOf(other).dress, vision)
+      expectAtLeast(20, apart, `with ${vision}, ${lead}'s distance from ${other}`)
+    }
+
+    // The light isn't even, so every place on each floor is tried.
+    for (const floor of floors) {
+      const [shadows] = floor.boxes
+      assert(shadows.length > 0, `nobody is on ${floor.name}`)
+      const apart = Math.min(...shadows.map(shadow => distance(dress, groundBy(floor, shadow), vision)))
+      expectAtLeast(20, apart, `with ${vision}, ${lead}'s distance from ${floor.name}`)
+    }
+
+    // This is what WCAG asks of a picture that has to be understood.
+    expectAtLeast(3, contrast(dress, emblem.color, vision), `with ${vision}, ${lead}'s emblem's contrast`)
+  }
+}
+
+assert(faults.length === 0, faults.join("\n"))

@@ -35,3 +35,9 @@ export function distance(one, other, vision) {
   const [from, to] = [one, other].map(color => labOf(color, vision))
   return Math.hypot(...from.map((value, at) => value - to[at]))
 }
+
+// WCAG's ratio of the lighter color to the darker, from 1 to 21.
+export function contrast(one, other, vision) {
+  const lights = [one, other].map(color => xyzOf(color, vision)[1] + 0.05)
+  return Math.max(...lights) / Math.min(...lights)
+}
