@@ -25,10 +25,7 @@ The brief doesn't settle these. Each says what the page does today, and what it 
    stars. Saving the help would stop that, but that dance could then never earn more than one.
 2. **Should a half-done dance, or an encore's stars, be kept?** A reload or Back loses both, and
    Start over and Show me drop the calls so far, with no undo. That's ten calls at most.
-3. **Should the colors allow for color blindness?** With deuteranopia, Tom and Rose are as gray as
-   the guests who "can end up anywhere", and the star and moon couples are one blue. Only size and
-   emblems tell them apart. The alternative is a new palette.
-4. **Should one damaged entry cost all the saved stars?** The page then starts with none, and keeps
+3. **Should one damaged entry cost all the saved stars?** The page then starts with none, and keeps
    the old text under another key. It could keep the entries that it can read.
 
 ## Rules that the owner has settled
@@ -39,6 +36,9 @@ The brief doesn't settle these. Each says what the page does today, and what it 
   or the focus next arrives at a letter. Every other press calls at once.
 - **A screen reader is told each ring's own call,** whatever is previewed, as in "Ring B goes
   anticlockwise and pulls A. In clockwise order: …". When no call can be made, it's told of none.
+- **Each couple's color is at least 20 from every other couple's and from the gray guests',** as a
+  plain distance in CIELAB. That goes for full color vision, deuteranopia and protanopia, as
+  Chromium emulates them.
 
 ## Where the brief was silent
 
@@ -123,7 +123,8 @@ calls returns. It's proved to end, but not to fit on the stack. The longest tune
   test uses a pen.
 - What a screen reader is told of each ring, beside both the arrows and the plain model.
 - That partners share a color and an emblem that nobody else has. site/test/partners.mjs reads the
-  colors from a screenshot. No test allows for color blindness, beyond the emblems.
+  colors from screenshots. For each of the three kinds of vision, it works out how far each couple
+  is from the others, the gray guests and all six floors, and its emblem's contrast.
 - The page as a whole, which is played at random beside a plain model of the rules above.
 - The floors. Each ring is clockwise on the screen, and dancers who look side by side are.
 - The animation, including calls that come faster than the dancers, and changing dance in mid-step.

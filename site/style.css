@@ -15,12 +15,14 @@
   --stumble: #ff6b3d;
 }
 
-.couple-star { --dress: #3f8cff }
-.couple-heart { --dress: #ff74b1 }
+/* Color blindness leaves little but lightness and blue against yellow, so these differ in those.
+   test/partners.mjs measures them. */
+.couple-star { --dress: #1480fb }
+.couple-heart { --dress: #ff95e7; --emblem: #9c0f4e }
 .couple-sun { --dress: #ffd84a; --emblem: #8a4b00 }
-.couple-leaf { --dress: #45b84f }
-.couple-moon { --dress: #a06cf0 }
-.couple-drop { --dress: #7ee8e6; --emblem: #0b5c66 }
+.couple-leaf { --dress: #45b84f; --emblem: #0b3d17 }
+.couple-moon { --dress: #9764bc }
+.couple-drop { --dress: #a4ffeb; --emblem: #0b5c66 }
 
 
 h1, h2, h3 { font-family: var(--font-heading) }
