@@ -12,13 +12,19 @@ const saved_ids: List<Text> = [
   "maypole", "goose", "duck_pond", "vicar", "lanterns", "squire", "harvest_home", "two_left_feet",
 ]
 
+const progress_key = "two-left-feet.progress"
+
+fn open_with_text(saved_text: Str) -> BrowserTab {
+  tab = open_blank_tab()
+  tab.store(:local, progress_key, saved_text)
+  tab.visit("/")
+  tab
+}
+
 // Opens the page for a player who already has these stars, in the program's order.
 fn open_with(stars: [Int]) -> BrowserTab {
   entries = List.filled_by(stars.size, at => "\"{saved_ids[at]}\":{stars[at]}")
-  tab = open_blank_tab()
-  tab.store(:local, "two-left-feet.progress", "\{\"best\":\{{entries.join(",")}}}")
-  tab.visit("/")
-  tab
+  open_with_text("\{\"best\":\{{entries.join(",")}}}")
 }
 
 fn stars_in_program(tab: BrowserTab) -> List<Int> {
@@ -55,4 +61,18 @@ test "a try that runs out of tune saves nothing" {
   tab = open_tab("/?dance=1")
   for _ in 0..4 { tab.press("b") }
   expect tab.is_visible("0 calls left") and stars_in_program(tab).sum() == 0
+}
+
+fn kept_aside(tab: BrowserTab) -> Text? { tab.stored(:local, "{progress_key}.unread") }
+
+test "one damaged entry leaves the other dances their stars, and the old text is kept aside" {
+  damaged = `{"best":{"first_steps":3,"enter_barnaby":7,"mind_your_toes":2}}`.replace(
+    "7",
+    each("7", `"two"`, "-1", "1.5", "null"),
+  )
+  tab = open_with_text(damaged)
+  expect tab.address() == "/?dance=2" and stars_in_program(tab).sum() == 5
+  for _ in 0..2 { tab.press("b") }
+  tab.reload()
+  expect stars_in_program(tab).sum() == 8 and kept_aside(tab) == damaged
 }
