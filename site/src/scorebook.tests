@@ -76,3 +76,75 @@ test "one damaged entry leaves the other dances their stars, and the old text is
   tab.reload()
   expect stars_in_program(tab).sum() == 8 and kept_aside(tab) == damaged
 }
+
+// What an entry might hold, and the stars that it's worth.
+table Written  | text: Str                | worth: Int {
+  zero         | "0"                      | 0
+  one          | "1"                      | 1
+  two          | "2"                      | 2
+  three        | "3"                      | 3
+  with_point   | "2.0"                    | 2
+  with_power   | "30e-1"                  | 3
+  four         | "4"                      | 0
+  negative     | "-1"                     | 0
+  fraction     | "2.5"                    | 0
+  nearly_whole | "2.0000000000000000001"  | 0
+  huge         | "18446744073709551617"   | 0
+  endless      | "1e999"                  | 0
+  quoted       | `"2"`                    | 0
+  long_quoted  | `"2.000000000000000000"` | 0
+  half_emoji   | `"\ud83d"`               | 0
+  nothing      | "null"                   | 0
+  truth        | "true"                   | 0
+  list         | "[3]"                    | 0
+  object       | `{"owl":3,"owl":3}`      | 0
+}
+
+type Entries = List<Written> where it.size <= 24
+
+test "each dance's stars go by its own entry alone, before a save and after" (entries: Entries) {
+  set_time_limit(120s)
+  members = List.filled_by(entries.size, at => "\"{saved_ids[at]}\":{entries[at].text}")
+  old_text = "\{\"best\":\{{members.join(",")}}}"
+  var stars = List.filled_by(24, at => entries.get(at)?.worth else 0)
+  tab = open_with_text(old_text)
+  expect stars_in_program(tab) == stars and tab.stored(:local, progress_key) == old_text
+
+  tab.visit("/?dance=2")
+  for _ in 0..2 { tab.press("b") }
+  stars[1] = 3
+  tab.reload()
+  expect stars_in_program(tab) == stars
+  if entries.any(entry => entry.worth == 0 and entry != :zero) {
+    expect kept_aside(tab) == old_text
+  }
+}
+
+test "an entry that's repeated, or nested very deep, costs no stars either" {
+  deep = "[".repeat(20_000) + "]".repeat(20_000)
+  odd = each(`"first_steps":9`, `"first_steps":1,"owl":9`, `"owl":` + deep)
+  tab = open_with_text(`{"best":{"first_steps":3,` + odd + `,"mind_your_toes":2}}`)
+  expect stars_in_program(tab).sum() == 5
+}
+
+test "text that isn't a set of entries gives no stars, and is kept aside" {
+  unreadable = each("stars", `{"best":{"first_steps":3`, `{"best":[3]}`, `{"best":3}`, "[3]")
+  tab = open_with_text(unreadable)
+  expect tab.address() == "/?dance=1" and stars_in_program(tab).sum() == 0
+  for _ in 0..2 { tab.press("a") }
+  tab.reload()
+  expect stars_in_program(tab).sum() == 3 and kept_aside(tab) == unreadable
+}
+
+test "two tabs that are open when an entry is damaged both add to what's left" {
+  (one, other) = (open_tab("/?dance=1"), open_tab("/?dance=2"))
+  damaged = `{"best":{"owl":2,"hay":9}}`
+  one.store(:local, progress_key, damaged)
+  for _ in 0..2 {
+    one.press("a")
+    other.press("b")
+  }
+
+  expect stars_in_program(one).sum() == 8 and stars_in_program(other).sum() == 8
+  expect kept_aside(one) == damaged
+}
