@@ -17,17 +17,6 @@ been tried in Chromium. It needs Node 22.15 or later to run or test.
     stet prove             # proves the claims
     stet release           # writes the site to site/dist
 
-## Open questions
-
-The brief doesn't settle these. Each says what the page does today, and what it could do instead.
-
-1. **Should help outlast a reload?** A player can watch Show me, reload, copy it and get three
-   stars. Saving the help would stop that, but that dance could then never earn more than one.
-2. **Should a half-done dance, or an encore's stars, be kept?** A reload or Back loses both, and
-   Start over and Show me drop the calls so far, with no undo. That's ten calls at most.
-3. **Should one damaged entry cost all the saved stars?** The page then starts with none, and keeps
-   the old text under another key. It could keep the entries that it can read.
-
 ## Rules that the owner has settled
 
 - **Pressing a ring that's drawn as pulled makes no call,** whether by key, click or tap. It stops
@@ -39,6 +28,11 @@ The brief doesn't settle these. Each says what the page does today, and what it 
 - **Each couple's color is at least 20 from every other couple's and from the gray guests',** as a
   plain distance in CIELAB. That goes for full color vision, deuteranopia and protanopia, as
   Chromium emulates them.
+- **A damaged entry costs no other dance its stars.** Every saved entry that's a whole number from 0
+  to 3 is kept, and any other counts as no stars. Text that isn't a set of entries at all gives
+  none. Either way, the old text is copied to `two-left-feet.progress.unread` before it's replaced.
+- **Help is forgotten on leaving a dance,** which a reload does too.
+- **Neither a half-done dance nor an encore's stars are kept.**
 
 ## Where the brief was silent
 
@@ -54,10 +48,11 @@ The brief doesn't settle these. Each says what the page does today, and what it 
   So a tap goes by how its ring was drawn before the finger came.
 - A press's preview outlasts Hint, and the Undo key when there's nothing to undo.
 - A tune has two more calls than the shortest solution. A win on its last call counts.
-- A win earns three stars in the fewest calls, two in more, and one after Hint or Show me. Help is
-  forgotten on leaving the dance, and watching earns nothing.
-- The browser keeps the best stars for the 24 dances, and whether the music is off. It doesn't keep
-  an encore's stars, or a dance that's half done.
+- A win earns three stars in the fewest calls, two in more, and one after Hint or Show me. Watching
+  earns nothing.
+- The browser keeps the best stars for the 24 dances, and whether the music is off.
+- A saved `2.0` is a whole number, but `"2"` isn't. A dance that's saved twice gets the better of
+  its sound entries.
 
 ## What's proved
 
@@ -99,6 +94,8 @@ before anything is drawn or saved.
 - **A result raises its own dance's stars to the better of the two, and changes no other's.**
   The compiler checks that only a call by a key or a ring's button awards any. Passing it the right
   dance and stars, and saving them, are only tested.
+- **From the entries of a damaged save, each dance gets its best sound one,** or else no stars.
+  Reading the entries from the text, and telling which are sound, are only tested.
 
 The claims about a recorded solution, a kept hint and play after an undo assume that replaying the
 calls returns. It's proved to end, but not to fit on the stack. The longest tune has ten calls.
@@ -129,6 +126,7 @@ calls returns. It's proved to end, but not to fit on the stack. The longest tune
 - The floors. Each ring is clockwise on the screen, and dancers who look side by side are.
 - The animation, including calls that come faster than the dancers, and changing dance in mid-step.
 - Saved stars, for each of the 24 dances, and the names that they're saved by.
+- That what's salvaged from a damaged save is shown and saved again, and the old text is kept aside.
 - That an encore's address goes on meaning the same dance, for one encore on each floor.
 - The counts on the card, the keys and holding them, touch, addresses and two tabs at once.
 - That nothing is cut off, in windows from 320 by 256 to 1280 by 800.

@@ -43,3 +43,38 @@ pub fn Progress.award(edit self, id: Str, stars: Stars) {
 
   if stars > @stars(id) { @best[id] = stars }
 }
+
+// One dance's entry in the saved text. It has no `stars` if it's damaged.
+data Entry { id: Text, stars: Stars? }
+
+fn from_entries(entries: [Entry]) -> Progress {
+  // A damaged entry costs no other dance its stars.
+  claim every entry in entries { result.stars(entry.id) >= (entry.stars else 0) }
+
+  // Nor does it earn any.
+  claim every id: Text {
+    result.stars(id) == 0
+      or any entry in entries { entry.id == id and entry.stars == result.stars(id) }
+  }
+
+  var progress = Progress()
+  for entry in entries {
+    if entry.stars is some(stars) { progress.award(entry.id, stars) }
+  }
+
+  progress
+}
+
+// Reads saved text an entry at a time. Returns none if it isn't a set of entries at all.
+pub fn salvage(text: Str) -> Progress? {
+  options = json.Options { allow_duplicates: true, keep_deeper_raw: true }
+  saved = json.parse_with(text, options) catch _ { return none }
+  members = try saved.at("best").as_object()
+  from_entries(members.map(member => Entry { id: member.name, stars: stars_in(member.value) }))
+}
+
+// A whole number may be written as 2.0, but not in quotes.
+fn stars_in(value: json.Node) -> Stars? {
+  if value.value() is not :number(_) { return none }
+  Stars.of(value.decimal(0, 3, places: 0) catch _ { return none })
+}
