@@ -66,3 +66,31 @@ test "the outcome waits for the dancers, though the bar is spent at once" {
   wait(1s)
   expect tab.is_visible("Reunited!")
 }
+
+test "when the tune is over, nothing on the page gives the solution, and three stars can be won" {
+  tab = open_tab("/?dance=1")
+  dance_through(tab, "BBBB")
+  expect tab.screen() == """
+    at /?dance=1
+    Two Left Feet [Program] [How to play] [Music, on]
+    (The dance floor) (Ring A. In clockwise order: Barnaby, Villager 5, Villager 4, Ada, Villager 6, Villager 7) (Ring B. In clockwise order: Villager 1, Ned, Villager 2, Villager 3, Villager 4, Villager 5) [Call A] [Call B]
+    No calls are left. Undo, or start over.
+    No. 1 · The Inn Yard
+    First Steps
+    The tune0 calls left
+    B
+    B
+    B
+    B
+    (3 of 3 stars) for 2 calls, without help
+    Side by side0 of 1
+    Ned & Adaapart
+    [Undo] [Start over] [Hint] [Show me]
+    The tune is over
+    Somebody is still on their own. Undo a call or two, or start over.
+    """
+
+  tab.click("Start over")
+  dance_through(tab, "AA")
+  expect tab.count(css(".message .earned")) == 3
+}
