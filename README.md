@@ -85,10 +85,15 @@ before anything is drawn or saved.
   the tune, and only takes back calls after which no win was possible. The plan has the fewest calls
   from there, or from the very start it's the recorded solution. Its wording is only tested.
 - **Help is never forgotten during a visit to a dance,** and only Hint and Show me count as help.
-  The compiler checks that only Hint asks for advice, and that `Visit.new` is only called where the
-  page loads or follows its address. That no handler swaps the visit for another in some other way
-  is only tested. So is that the address doesn't change by itself, or when the same dance is chosen
-  again.
+  The compiler checks that `Visit.new` is only called where the page loads or follows its address.
+  That no handler swaps the visit for another in some other way is only tested. So is that the
+  address doesn't change by itself, or when the same dance is chosen again.
+- **A view can only get the recorded solution during Show me, or the solver's answer from Hint.** A
+  visit gives out neither without counting it as help, and the compiler refuses a view that asks
+  for itself, by app.stet's claims and package.stet's limits. A view may know the solution's length.
+  None of that stops an answer that's typed into a view, a second solver, or a new function in
+  dance.stet that gives out its private field. A test reads the whole page for those, but only at
+  the end of dance 1's tune.
 - **Only a win earns stars:** one after help, and otherwise three in no more calls than the recorded
   solution, or two in more. Watching earns none.
 - **A result raises its own dance's stars to the better of the two, and changes no other's.**

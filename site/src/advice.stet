@@ -24,7 +24,7 @@ pub spec fn is_right_for(advice: Advice, game: Game) -> Bool {
   reunites(dance.floor, dancers, advice.then_call)
     and kept + advice.then_call.size <= dance.bars
     and (is_hopeless(dance.floor, dancers, advice.then_call.size - 1)
-      or (kept == 0 and advice.then_call == dance.solution))
+      or (kept == 0 and advice.then_call == dance.solution()))
     and every later in kept + 1..=game.calls.size { is_lost_after(game, later) }
 }
 
@@ -40,7 +40,7 @@ pub fn advise(game: Game) -> Advice {
     }
   }
 
-  Advice { take_back: game.calls.size, then_call: dance.solution }
+  Advice { take_back: game.calls.size, then_call: dance.solution() }
 }
 
 // The ring to call now, unless there are calls to take back first.

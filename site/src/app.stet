@@ -5,11 +5,14 @@ import ./arrows
 import ./band
 import ./card
 import ./chooser { Chooser }
+import ./dance { Dance }
+import ./encores
 import ./evening
 import ./help { Help }
 import ./keys
 import ./scenery { Scenery }
 import ./scorebook
+import ./solver
 import ./speaker { Speaker, WebAudio }
 import ./stage { Caption, Stage }
 import ./stave { Stave }
@@ -21,8 +24,15 @@ with Speaker = WebAudio {}
 claim never uses scorebook.award except [evening.press]
 claim never uses evening.press except [keys.press, arrows.CallButton]
 
-// Advice is only asked for where it's counted as help.
+// Only Hint and Show me give away a call, since they count as help. An encore only asks the solver
+// whether it has a short cut.
+claim never uses Dance.solution except [advice.advise, Visit.shown_solution, Visit.watch_next_call]
+claim never uses solver.shortest_way except [advice.advise, encores.encore]
 claim never uses advice.advise except [Visit.ask_for_hint]
+
+// They're asked of the player's own visit, and not of a copy that would keep the help to itself.
+claim never uses Visit.ask_for_hint except [evening.ask_for_hint]
+claim never uses Visit.start_watching except [evening.show_solution]
 
 // A new visit forgets any help, so one is only made with the page or at a new address.
 claim never uses Visit.new except [evening.visit, evening.follow_address]

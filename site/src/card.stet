@@ -45,7 +45,7 @@ pub view Message() {
   <div class="message {evening.shown_outcome.name}" role="status">
     if evening.is_watching {
       <h3>"The recorded solution"</h3>
-      <p>"{words.list_calls(evening.game.dance.solution)}. Start over to dance it yourself."</p>
+      <p>"{words.list_calls(evening.shown_solution)}. Start over to dance it yourself."</p>
     } else if evening.advice is some(advice) {
       <h3>"The fiddler whispers"</h3>
       <p>{words.describe_advice(advice)}</p>

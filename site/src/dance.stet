@@ -51,7 +51,8 @@ pub type Dance {
   pub readonly floor: Floor,
   pub readonly start: List<Dancer>,
   pub readonly bars: Size,
-  pub readonly solution: List<Size>,
+  // This is private, so that app.stet can say who may ask for it.
+  solution: List<Size>,
 }
   claim @start.size == @floor.place_count and is_proper_party(@start)
   claim not are_all_reunited(@floor, @start)
@@ -83,6 +84,11 @@ pub fn Dance.checked(floor: Floor, start: [Dancer], bars: Size, solution: [Size]
   if not are_all_reunited(floor, after_calls(floor, start, solution)) { return none }
   Dance { floor, start, bars, solution }
 }
+
+pub fn Dance.solution(self) -> List<Size> { @solution }
+
+// How long the recorded solution is, which gives none of it away.
+pub fn Dance.par(self) -> Size { @solution.size }
 
 pub fn Dance.couples(self) -> List<Couple> {
   claim every couple: Couple { result.has(couple) == @start.has(:lead(couple)) }

@@ -27,6 +27,7 @@ pub live game = @visit.game
 pub live advice = @visit.advice
 pub live was_helped = @visit.was_helped
 pub live is_watching = @visit.is_watching
+pub live shown_solution = @visit.shown_solution()
 pub live plan = @listing.venue.plan()
 pub live melody = tune.compose(@listing.number(), @game.dance.bars)
 pub live is_dancing = @game.outcome() == :dancing
@@ -152,7 +153,7 @@ pub fn show_solution() {
 action play_solution() {
   restart if running
 
-  for ring in copy @game.dance.solution {
+  for ring in copy @shown_solution {
     @shown_ring = ring
     await sleep(1200ms)
     @shown_ring = none

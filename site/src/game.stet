@@ -47,7 +47,7 @@ pub fn Game.outcome(self) -> Outcome {
   claim result == :reunited or (result == :dancing) == (@calls.size < @dance.bars)
 
   // Whoever makes the recorded calls has won.
-  claim @calls != @dance.solution or result == :reunited
+  claim @calls != @dance.solution() or result == :reunited
 
   if are_all_reunited(@dance.floor, @dancers()) { return :reunited }
   if @calls_left() == 0 { :out_of_tune } else { :dancing }

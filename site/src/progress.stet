@@ -7,11 +7,11 @@ pub type Stars = Int where 0 <= it <= 3
 pub fn stars_for(game: Game, was_helped: Bool) -> Stars {
   claim (result > 0) == (game.outcome() == :reunited)
   claim (result > 1) == (result > 0 and not was_helped)
-  claim (result == 3) == (result > 1 and game.calls.size <= game.dance.solution.size)
+  claim (result == 3) == (result > 1 and game.calls.size <= game.dance.solution().size)
 
   if game.outcome() != :reunited { return 0 }
   if was_helped { return 1 }
-  if game.calls.size <= game.dance.solution.size { 3 } else { 2 }
+  if game.calls.size <= game.dance.par() { 3 } else { 2 }
 }
 
 // The best result for each dance, by its id.

@@ -17,7 +17,7 @@ pub view Stave() {
         </li>
       }
     </ol>
-    <p class="par"><Rating stars={3}/>"for {game.dance.solution.size} calls, without help"</p>
+    <p class="par"><Rating stars={3}/>"for {game.dance.par()} calls, without help"</p>
   </div>
 }
 

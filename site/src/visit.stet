@@ -21,8 +21,8 @@ pub type Visit {
 
   // What's shown is the recorded solution, from its start.
   claim if @is_watching {
-    @game.calls.size <= @game.dance.solution.size
-      and @game.calls == @game.dance.solution[..@game.calls.size]
+    @game.calls.size <= @game.dance.solution().size
+      and @game.calls == @game.dance.solution()[..@game.calls.size]
   }
 
   // Help is always noted, nothing makes it unseen, and nothing but asking counts as help.
@@ -127,6 +127,14 @@ pub fn Visit.start_watching(edit self) {
   @is_watching = true
 }
 
+// The calls that the page may give away, which are none unless the player is watching.
+pub fn Visit.shown_solution(self) -> List<Size> {
+  claim if @is_watching { result == @game.dance.solution() } else { result.is_empty() }
+  claim result.is_empty() or @was_helped
+
+  if @is_watching { @game.dance.solution() } else { [] }
+}
+
 // Makes the recorded solution's next call, unless the player has taken over or the dance is won.
 pub fn Visit.watch_next_call(edit self) -> Ruling? {
   claim (result is not none) == (old @is_watching and old @game.outcome() != :reunited)
@@ -138,7 +146,7 @@ pub fn Visit.watch_next_call(edit self) -> Ruling? {
   }
 
   if not @is_watching { return none }
-  ring = try @game.dance.solution.get(@game.calls.size)
+  ring = try @game.dance.solution().get(@game.calls.size)
   ruling = try @game.call(ring)
   @advice = none
   ruling

@@ -41,7 +41,7 @@ pub fn describe_ruling(ruling: Ruling) -> Text {
 pub fn describe_win(game: Game, was_helped: Bool) -> Text {
   took = "That took {game.calls.size.with_noun("call", "calls")}"
   if was_helped { return "{took}, with a little help." }
-  fewest = game.dance.solution.size
+  fewest = game.dance.par()
   if game.calls.size <= fewest { return "{took}, and it can’t be done in fewer." }
   "{took}. It can be done in {fewest}."
 }
