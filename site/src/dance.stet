@@ -85,7 +85,11 @@ pub fn Dance.checked(floor: Floor, start: [Dancer], bars: Size, solution: [Size]
   Dance { floor, start, bars, solution }
 }
 
-pub fn Dance.solution(self) -> List<Size> { @solution }
+pub fn Dance.solution(self) -> List<Size> {
+  claim result == @solution
+
+  @solution
+}
 
 // How long the recorded solution is, which gives none of it away.
 pub fn Dance.par(self) -> Size { @solution.size }
