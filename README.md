@@ -5,8 +5,9 @@ steps clockwise, unless Barnaby is in it: then it goes backwards, and pulls the 
 Get every couple side by side before the tune ends.
 
 Press a ring's letter, on the floor or the keyboard, to call it. Point at a letter to preview the
-whole call. Undo is free, Hint gives the next call or says how far to go back, and Show me plays the
-recorded solution. There are 24 dances on six floors, and 999 encores that are made up from their
+whole call, and see where it would leave everyone. A notebook keeps your tries, and Redo and Best try
+go back to them. Undo is free, Hint gives the next call or says how far to go back, and Show me plays
+the recorded solution. There are 24 dances on six floors, and 999 encores that are made up from their
 number. Each has its own address, such as `?dance=7` or `?encore=300`.
 
 It's a page of HTML and SVG, written in Stet. Stet's pages are experimental, and this one has only
@@ -21,8 +22,31 @@ been tried in Chromium. It needs Node 22.15 or later to run or test.
 
 - **Pressing a ring that's drawn as pulled makes no call,** whether by key, click or tap. It stops
   any showing of the solution and previews that ring's own call, which the next press makes. That
-  preview lasts until a call, Undo, Start over, Show me or a change of dance, or until the pointer
-  or the focus next arrives at a letter. Every other press calls at once.
+  preview lasts until a call, Undo, Start over, Best try, Show me or a change of dance, or until the
+  pointer or the focus next arrives at a letter. It outlasts Hint. Every other press calls at once.
+- **A finger or a pen previews a letter while it's on it,** and then leaves the preview as it found
+  it. So a tap goes by how its ring was drawn before the finger came.
+- **A preview marks where they land.** Each partner or Barnaby whom the call would leave in another
+  place, after any pull, gets a marker there, which hides no face, emblem or letter. Under the
+  caption goes "Then 2 of 6 side by side." When a press only previews, a screen reader announces
+  both sentences.
+- **The notebook keeps each line that the player dances,** and all its beginnings. A line is a list
+  of calls from the start. Previews and Show me write nothing, but a player's call after some of
+  Show me's writes the whole line. Only leaving the dance or reloading empties it.
+- **"From here" tells of the notebook's lines that go on by each ring,** while a call can be made.
+  It's the first that fits of "untried", "won in 4" (the shortest win's calls in all), "dead end"
+  (every way on has been danced to the end of the tune) and "best 2" (the most couples side by side
+  at the end of any).
+- **Redo (y) presses the next ring of the most recently danced line that goes on from here,** just
+  as the player would. It's disabled if there's none.
+- **Best try (t) goes at once to the end of the best line.** That has the most couples side by side,
+  then the fewest calls, and then was danced first. It ends whatever Start over ends, and counts as
+  dancing that line again. It's disabled until a line ends with a couple side by side, and at the
+  end of the best line.
+- **Markers, the notebook, Redo and Best try aren't help.**
+- **A disabled button's key does nothing.**
+- **The floor, "From here" and all six buttons are in view together,** at 1280 by 800 and at 390 by
+  800. No hat covers an arrowhead.
 - **A screen reader is told each ring's own call,** whatever is previewed, as in "Ring B goes
   anticlockwise and pulls A. In clockwise order: …". When no call can be made, it's told of none.
 - **Each couple's color is at least 20 from every other couple's and from the gray guests',** as a
@@ -31,6 +55,8 @@ been tried in Chromium. It needs Node 22.15 or later to run or test.
 - **A damaged entry costs no other dance its stars.** Every saved entry that's a whole number from 0
   to 3 is kept, and any other counts as no stars. Text that isn't a set of entries at all gives
   none. Either way, the old text is copied to `two-left-feet.progress.unread` before it's replaced.
+  A saved `2.0` is a whole number, but `"2"` isn't. A dance that's saved twice gets the better of
+  its sound entries.
 - **Help is forgotten on leaving a dance,** which a reload does too.
 - **Neither a half-done dance nor an encore's stars are kept.**
 
@@ -44,15 +70,14 @@ been tried in Chromium. It needs Node 22.15 or later to run or test.
   partners.
 - The letter that was last pointed at or focused is previewed, of those that still are. During Show
   me, the call that's coming is previewed instead.
-- A finger or a pen previews a letter while it's on it, and then leaves the preview as it found it.
-  So a tap goes by how its ring was drawn before the finger came.
-- A press's preview outlasts Hint, and the Undo key when there's nothing to undo.
+- During Show me, the calls that it has made are "here" for the row, Redo and Best try. So Best try
+  is disabled while those calls are the best line.
+- A click or a tap on Redo doesn't take the focus, as one on a letter doesn't. So it goes by the
+  preview that a focused letter was showing.
 - A tune has two more calls than the shortest solution. A win on its last call counts.
 - A win earns three stars in the fewest calls, two in more, and one after Hint or Show me. Watching
   earns nothing.
 - The browser keeps the best stars for the 24 dances, and whether the music is off.
-- A saved `2.0` is a whole number, but `"2"` isn't. A dance that's saved twice gets the better of
-  its sound entries.
 
 ## What's proved
 
