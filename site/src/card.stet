@@ -83,13 +83,11 @@ view Victory() {
 }
 
 pub view Controls() {
-  is_at_start = evening.game.calls.is_empty() and not evening.is_watching
-
   <div class="controls">
     <button disabled={evening.game.calls.is_empty()} on.click={evening.undo()}>
       <Icon name={icons.undo_2}/>"Undo"
     </button>
-    <button disabled={is_at_start} on.click={evening.start_over()}>
+    <button disabled={not evening.can_start_over} on.click={evening.start_over()}>
       <Icon name={icons.skip_back}/>"Start over"
     </button>
     <button disabled={not evening.can_hint} on.click={evening.ask_for_hint()}>

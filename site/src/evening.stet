@@ -49,6 +49,7 @@ pub live preview = if @previewed_ring is some(ring) and @is_dancing and @is_stil
 }
 
 pub live stars = @visit.stars()
+pub live can_start_over = not @game.calls.is_empty() or @is_watching
 pub live can_hint = @visit.can_hint()
 
 task follow_address {

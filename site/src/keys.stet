@@ -28,7 +28,7 @@ pub fn press(key: KeyEvent) {
   match chosen {
     :call(ring) => evening.press(ring)
     :undo => evening.undo()
-    :start_over => evening.start_over()
+    :start_over => if evening.can_start_over { evening.start_over() }
     :hint => evening.ask_for_hint()
     :music => band.toggle_mute()
   }

@@ -19,6 +19,27 @@ test "keys call, undo, hint, start over and mute, and a ring that isn't there ca
   expect tab.attribute("Music", "aria-pressed") == "false"
 }
 
+test "a disabled button's key leaves a hint and a press's preview as they were" {
+  tab = open_tab("/?dance=2")
+  tab.hover("Call B")
+  for key in ["a", "h"] { tab.press(key) }
+  before = tab.screen()
+  expect tab.is_visible("A steps clockwise.") and tab.is_visible("The fiddler whispers")
+
+  (button, key) = each(("Undo", "z"), ("Start over", "r"))
+  expect tab.is_disabled(button)
+  tab.press(key)
+  expect tab.screen() == before
+}
+
+test "the key for Start over stops a showing that hasn't made its first call" {
+  tab = open_tab("/?dance=2")
+  tab.click("Show me")
+  tab.press("r")
+  wait(5s)
+  expect tab.is_visible("4 calls left") and not tab.is_visible("The recorded solution")
+}
+
 test "a key that's held makes one call" {
   tab = open_tab("/?dance=1")
   tab.key_down("b")

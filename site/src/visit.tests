@@ -105,6 +105,7 @@ fn Model.play(edit self, tab: BrowserTab, step: Step) {
     }
     :start_over => {
       tab.press("r")
+      if @calls.is_empty() and not @is_watching { return }
       (@calls, @hint, @is_watching) = ([], none, false)
     }
     :hint => {
