@@ -12,10 +12,10 @@
 }
 .arrow path { fill: var(--way); stroke: var(--ink); stroke-width: 1.5; stroke-linejoin: round; transition: scale 0.2s }
 
-.ring, .hub, .arrow { transition: opacity 0.2s }
+.ring, .arrows, .hub, .arrow { transition: opacity 0.2s }
 /* A ring's arrows are about the next call, so they'd mislead while it's still making the last. */
 .is-idle .arrow { opacity: 0; transition-duration: 0s }
-.ring.part-left_out { opacity: 0.25 }
+.ring.part-left_out, .arrows.part-left_out { opacity: 0.25 }
 .hub.part-left_out { opacity: 0.4 }
 .hub.part-pulled .disc { fill: var(--ink); stroke: var(--way) }
 .hub.part-pulled .letter { fill: var(--way) }

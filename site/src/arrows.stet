@@ -8,9 +8,8 @@ import ./words
 
 fn way_shown(ring: Size) -> Way { signs.way_shown(evening.game, evening.preview, ring) }
 
-pub view RingArrows(ring: Size) {
+pub view RingTrack(ring: Size) {
   circle = evening.plan.circles.get(ring) else return
-  venue = evening.plan.venue
   turning = if evening.movement.pending.first() is some(turn) and turn.ring == ring {
     some(turn.way)
   } else {
@@ -27,10 +26,24 @@ pub view RingArrows(ring: Size) {
     aria-label={words.describe_ring(evening.game, ring)}
   >
     <circle class="track" cx={circle.center.x} cy={circle.center.y} r={circle.radius}/>
-    if evening.is_dancing {
-      for gap in 0..venue.ring_size {
-        <Arrowhead circle={circle} angle={venue.angle(F64(gap) + 0.5)} way={way}/>
-      }
+  </g>
+}
+
+// These are apart from their track, so that they can be drawn in front of the guests.
+pub view RingArrows(ring: Size) {
+  circle = evening.plan.circles.get(ring) else return
+
+  if not evening.is_dancing { return }
+
+  venue = evening.plan.venue
+  way = way_shown(ring)
+
+  <g
+    class="arrows arrows-{ring_name(ring)} {way.name} part-{part_in(evening.preview, ring).name}"
+    class.is-idle={not evening.is_still}
+  >
+    for gap in 0..venue.ring_size {
+      <Arrowhead circle={circle} angle={venue.angle(F64(gap) + 0.5)} way={way}/>
     }
   </g>
 }

@@ -97,8 +97,8 @@ pub fn arrowheads(tab: BrowserTab, ring: Str) -> List<Text> {
   center_x = numbers_in(tab.attribute(track, "cx") else "")[0]
   center_y = numbers_in(tab.attribute(track, "cy") else "")[0]
   var ways = List<Text>()
-  for nth in 1..=tab.count(css(".ring-{ring} .arrow")) {
-    arrow = ".ring-{ring} .arrow:nth-of-type({nth})"
+  for nth in 1..=tab.count(css(".arrows-{ring} .arrow")) {
+    arrow = ".arrows-{ring} .arrow:nth-of-type({nth})"
     if not tab.is_visible(css("{arrow} path")) { continue }
     [x, y, heading] =
       numbers_in(tab.attribute(css(arrow), "transform") else "") else panic("no arrow")

@@ -1,10 +1,13 @@
 // The dance floor, with its rings and its dancers.
-import ./arrows { CallButton, RingArrows }
+import ./arrows { CallButton, RingArrows, RingTrack }
 import ./evening
 import ./figures { Figure }
 import ./guests { Couple }
 import ./motion { Pose }
 import ./words
+
+// Guests are drawn this far below their spots, which centers them between the arrowheads.
+const hat_room = 7.0
 
 pub view Stage() {
   plan = evening.plan
@@ -15,9 +18,10 @@ pub view Stage() {
     role="group"
     aria-label="The dance floor"
   >
-    for ring in 0..plan.circles.size { <RingArrows ring={ring}/> }
+    for ring in 0..plan.circles.size { <RingTrack ring={ring}/> }
     for couple in evening.joined_couples key couple.name { <Ribbon couple={couple}/> }
     for pose in evening.poses key pose.dancer.name() { <Guest pose={pose}/> }
+    for ring in 0..plan.circles.size { <RingArrows ring={ring}/> }
     for ring in 0..plan.circles.size { <CallButton ring={ring}/> }
     for pose in evening.poses key pose.dancer.name() {
       if pose.is_stumbling {
@@ -44,8 +48,8 @@ view Guest(pose: Pose) {
   is_happy = pose.dancer.couple() is some(couple) and evening.joined_couples.has(couple)
 
   <g class="guest" data-name={pose.dancer.name()} transform="translate({pose.spot.svg()})">
-    <ellipse class="shadow" cy="36" rx="25" ry="7"/>
-    <g transform="translate(0 {(-pose.hop).to_fixed(1)}) rotate({pose.lean.to_fixed(1)} 0 30)">
+    <ellipse class="shadow" cy={36.0 + hat_room} rx="25" ry="7"/>
+    <g transform="translate(0 {(hat_room - pose.hop).to_fixed(1)}) rotate({pose.lean.to_fixed(1)} 0 30)">
       <g class="body" class.happy={is_happy} class.wobbly={pose.dancer == :clumsy}>
         <Figure dancer={pose.dancer} is_happy={is_happy}/>
       </g>

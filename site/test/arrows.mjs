@@ -37,16 +37,21 @@ const hasColorOf = {
   anticlockwise: ([red, green, blue]) => red > 235 && green > 85 && green < 130 && blue < 90,
 }
 
+// The color that's `along` clockwise and `out` from the circle's point at `angle`.
+function colorNear(shot, circle, unit, angle, along, out) {
+  const [cos, sin] = [Math.cos(angle * Math.PI / 180), Math.sin(angle * Math.PI / 180)]
+  const x = circle.x + unit * ((circle.radius + out) * cos - along * sin)
+  const y = circle.y + unit * ((circle.radius + out) * sin + along * cos)
+  return shot.colorAt(x, y)
+}
+
 // An arrowhead on a circle is wider than the circle's line, and is widest at its back. So this looks
 // on both sides of the line, and compares how much color there is on either side of `angle`.
 function readHead(shot, circle, unit, angle, hasColor) {
-  const [cos, sin] = [Math.cos(angle * Math.PI / 180), Math.sin(angle * Math.PI / 180)]
   let lean = 0
   for (let along = -12; along <= 12; along++) {
     for (const out of [-7, -6, -5, -4, 4, 5, 6, 7]) {
-      const x = circle.x + unit * ((circle.radius + out) * cos - along * sin)
-      const y = circle.y + unit * ((circle.radius + out) * sin + along * cos)
-      if (hasColor(shot.colorAt(x, y))) lean += Math.sign(along)
+      if (hasColor(colorNear(shot, circle, unit, angle, along, out))) lean += Math.sign(along)
     }
   }
 
@@ -98,6 +103,42 @@ for (const shot of shots) {
       const tips = [0, 180].map(angle => readHead(shot, swirl, swirl.width / 120, angle, hasColorOf[way]))
       const expected = way === "clockwise" ? [way, "unseen"] : ["unseen", way]
       assert.deepEqual(tips, expected, `the swirl of ${where}: ${tips}`)
+    }
+  }
+}
+
+// The hall's guests stand the closest together. A preview draws its rings' arrowheads larger.
+const closeUps = photograph([
+  ["", { A: 1, B: 1, C: 1, D: 1 }],
+  [`tab.hover("Call A")`, { A: 1.5 }],
+  [`tab.hover("Call B")`, { B: 1.5 }],
+  [`tab.hover("Call C")`, { C: 1.5, D: 1.2 }],
+  // This brings Barnaby's tall hat up under a pair of arrowheads.
+  [`tab.press("c"); tab.press("d"); tab.press("c"); tab.hover("Call A"); wait(2s)`, { A: 1.5, B: 1.2 }],
+].map(([step, scales], at) => ({
+  name: `arrows-close-${at}`,
+  steps: [`tab = open_tab("/?dance=24"); tab.resize(2000, 1800)`, step, "wait(2s)"]
+    .filter(Boolean).join("; "),
+  selectors: [".track", ".ring.anticlockwise .track"],
+  scales,
+})))
+
+// Points just inside an arrowhead's tip, barbs and edges, as how far ahead and aside they are.
+const insideHead = [[7, 0], [-1, 0], [2, 2.5], [2, -2.5], [-5, 6.5], [-5, -6.5]]
+
+for (const shot of closeUps) {
+  const floor = floors.hall, [tracks, backwards] = shot.boxes
+  for (const [letter, scale] of Object.entries(shot.scales)) {
+    const track = tracks["ABCD".indexOf(letter)], unit = track.width / (2 * floor.radius)
+    const isBackwards = backwards.some(other => other.x === track.x && other.y === track.y)
+    const hasColor = hasColorOf[isBackwards ? "anticlockwise" : "clockwise"]
+    for (let gap = 0; gap < floor.places; gap++) {
+      const angle = floor.firstAngle + (gap + 0.5) * 360 / floor.places
+      const hidden = insideHead.filter(([ahead, aside]) => {
+        const along = scale * (isBackwards ? -ahead : ahead)
+        return !hasColor(colorNear(shot, { ...track, radius: floor.radius }, unit, angle, along, scale * aside))
+      })
+      assert.deepEqual(hidden, [], `ring ${letter}'s arrowhead ${gap} is covered in tmp/screenshots/${shot.name}.png`)
     }
   }
 }
