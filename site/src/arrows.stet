@@ -35,15 +35,14 @@ pub view RingArrows(ring: Size) {
 
   if not evening.is_dancing { return }
 
-  venue = evening.plan.venue
   way = way_shown(ring)
 
   <g
     class="arrows arrows-{ring_name(ring)} {way.name} part-{part_in(evening.preview, ring).name}"
     class.is-idle={not evening.is_still}
   >
-    for gap in 0..venue.ring_size {
-      <Arrowhead circle={circle} angle={venue.angle(F64(gap) + 0.5)} way={way}/>
+    for gap, angle in evening.plan.venue.arrow_angles() key gap {
+      <Arrowhead circle={circle} angle={angle} way={way}/>
     }
   </g>
 }

@@ -1,6 +1,8 @@
 import test_tabs { BrowserTab, css, open_tab }
 import ./geometry { Point }
-import ./onlooker { Silence, arrowheads, arrows, dance_through, numbers_in, standing, swirl }
+import ./onlooker {
+  Silence, arrowheads, arrows, dance_through, marked, numbers_in, standing, swirl,
+}
 import ./program { listings }
 import ./speaker { Speaker }
 import ./venues { Venue }
@@ -23,7 +25,8 @@ fn stepped(names: [Text], places: [Size], way: Str) -> List<Text> {
   moved
 }
 
-// Checks a ring's arrows against where Barnaby is drawn, and then the call against the arrows.
+// Checks a ring's arrows against where Barnaby is drawn, and then the markers and the call against
+// the arrows.
 fn check_call(tab: BrowserTab, venue: Venue, ring: Size) {
   rings = venue.plan().floor.rings
   next = (ring + 1) % rings.size
@@ -61,6 +64,12 @@ fn check_call(tab: BrowserTab, venue: Venue, ring: Size) {
     expect swirl(tab, next_letter) == "anticlockwise"
     foretold = stepped(foretold, rings[next].places, "anticlockwise")
   }
+
+  landings = List.filled_by(before.size, place => {
+    if foretold[place] == "." or foretold[place] == before[place] { "-" } else { foretold[place] }
+  })
+
+  expect marked(tab, venue) == landings.join(" ")
 
   dance_through(tab, letter)
   expect names_drawn(tab, venue) == foretold

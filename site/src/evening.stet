@@ -3,6 +3,7 @@ import router
 import ./address
 import ./band
 import ./calls { Ruling }
+import ./forecast
 import ./game { Outcome }
 import ./motion { Motion }
 import ./scorebook
@@ -46,6 +47,12 @@ pub live preview = if @previewed_ring is some(ring) and @is_dancing and @is_stil
   some(@game.ruling(ring))
 } else {
   none
+}
+
+pub live landings = if @preview is some(ruling) {
+  forecast.landings(@game, ruling.called.ring)
+} else {
+  []
 }
 
 pub live stars = @visit.stars()

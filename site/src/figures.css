@@ -26,6 +26,11 @@
 .eye-white { fill: #fff; stroke-width: 1.2 }
 .nose { fill: #ef6a5a; stroke-width: 1.2 }
 
+.token { stroke: var(--ink); stroke-width: 1.8; stroke-linejoin: round; filter: drop-shadow(0 1px 2px var(--ink)) }
+.backing { fill: var(--dress); stroke: #fff; stroke-width: 3 }
+.token .stripes { stroke-width: 5 }
+.token .trousers { stroke: #fff }
+
 .fiddler { --dress: #3d6b63 }
 .fiddler .sleeves { fill: none; stroke: #e8dcc0 }
 .fiddle { fill: #c9752f }

@@ -79,6 +79,29 @@ view Barnaby() {
   </g>
 }
 
+// A badge that stands for a guest, about 44 wide and 52 tall. A face would be too small on a phone,
+// so it has their color and emblem, and wears their hat or bow.
+pub view Token(dancer: Dancer) {
+  match dancer {
+    :clumsy => <g class="token barnaby">
+      <circle class="backing" cy="4" r="20"/>
+      <path class="stripes" d="M-15 0h30M-13 11h26"/>
+      <path class="trousers" d="M-21-9q0-4 9-4l-4-13 15 3 15-4-2 14q9-1 9 4z"/>
+    </g>
+    :lead(couple) => <g class="token couple-{couple.name}">
+      <circle class="backing" cy="4" r="20"/>
+      <g transform="translate(0 7) scale(1.25)"><Emblem couple={couple}/></g>
+      <path class="clothes" d="M-22-10q0-5 10-5l2-11h20l2 11q10 0 10 5z"/>
+    </g>
+    :follow(couple) => <g class="token couple-{couple.name}">
+      <circle class="backing" cy="4" r="20"/>
+      <g transform="translate(0 6) scale(1.25)"><Emblem couple={couple}/></g>
+      <path class="clothes" d="M8-16l-9-11-3 15zl14-2-5 14z"/>
+    </g>
+    :villager(_) => return
+  }
+}
+
 pub view Fiddler() {
   <g class="figure fiddler complexion-1">
     <path class="trousers" d="M-13 16h26v15h5v6H3V25h-6v12h-15v-6h5z"/>

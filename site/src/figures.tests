@@ -45,6 +45,29 @@ test "partners dress alike and unlike anyone else, on the floor, on the card and
   }
 }
 
+test "a marker has the color and emblem of whoever's coming, and their hat or bow" {
+  tab = open_tab("/?dance=24")
+  var seen = Set<Text>(), hats = Set<Text>(), bows = Set<Text>()
+  for ring in ["A", "B", "C", "D"] {
+    tab.hover("Call {ring}")
+    for (lead, follow) in partners {
+      for name in [lead, follow] {
+        marker = ".marker[data-name='{name}']"
+        if not tab.is_visible(css(marker)) { continue }
+        seen.add(name)
+        outfit = outfit_of(tab, on_floor(name))
+        expect dress_of(tab, "{marker} .token") == outfit.dress
+        expect tab.attribute(css("{marker} .emblem:last-child"), "d") == outfit.emblem
+        edit worn = if name == lead { hats } else { bows }
+        worn.add(tab.attribute(css("{marker} .clothes"), "d") else "")
+      }
+    }
+  }
+
+  expect seen.size == 12 and hats.size == 1 and bows.size == 1 and hats != bows
+  expect tab.is_visible(css(".marker[data-name='Barnaby'] .barnaby"))
+}
+
 test "a couple's ribbon runs between the two of them" {
   set_time_limit(60s)
   tab = open_tab("/?dance=24")

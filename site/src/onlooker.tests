@@ -43,6 +43,23 @@ pub fn standing(tab: BrowserTab, venue: Venue) -> Text {
   places.join(" ")
 }
 
+// Whose marker is at each of the floor's places, going by the nearest, with "-" where there's none.
+pub fn marked(tab: BrowserTab, venue: Venue) -> Text {
+  spots = venue.plan().spots
+  var places = List.filled(spots.size, Text("-"))
+  for nth in 1..=tab.count(css(".marker")) {
+    marker = css(".markers > :nth-child({nth})")
+    expect tab.is_visible(marker)
+    [x, y] = numbers_in(tab.attribute(marker, "transform") else "") else panic("it has no spot")
+    nearest = spots.min_by(spot => spot.distance_to(Point { x, y })) else never
+    place = spots.find(nearest) else never
+    expect places[place] == "-"
+    places[place] = tab.attribute(marker, "data-name") else ""
+  }
+
+  places.join(" ")
+}
+
 // The corners of a path of straight lines, such as "M1 0L-8-10h4z".
 fn corners_of(path: Str) -> List<Point> {
   var spaced = path.replace("-", " -")

@@ -1,5 +1,5 @@
 .floor { display: block; width: 100%; height: 100%; overflow: visible; user-select: none }
-.guest { pointer-events: none }
+.guest, .marker { pointer-events: none }
 .shadow { fill: #0005 }
 
 .caption { display: grid; place-items: center; height: 3.25rem; margin: 0; padding: 0 0.5rem; text-align: center }

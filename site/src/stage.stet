@@ -1,7 +1,8 @@
 // The dance floor, with its rings and its dancers.
 import ./arrows { CallButton, RingArrows, RingTrack }
 import ./evening
-import ./figures { Figure }
+import ./figures { Figure, Token }
+import ./forecast { Landing }
 import ./guests { Couple }
 import ./motion { Pose }
 import ./words
@@ -23,6 +24,9 @@ pub view Stage() {
     for pose in evening.poses key pose.dancer.name() { <Guest pose={pose}/> }
     for ring in 0..plan.circles.size { <RingArrows ring={ring}/> }
     for ring in 0..plan.circles.size { <CallButton ring={ring}/> }
+    <g class="markers">
+      for landing in evening.landings key landing.dancer.name() { <Marker landing={landing}/> }
+    </g>
     for pose in evening.poses key pose.dancer.name() {
       if pose.is_stumbling {
         <text class="oops" x={pose.spot.x} y={pose.spot.y - 64.0}>"Oops!"</text>
@@ -54,6 +58,14 @@ view Guest(pose: Pose) {
         <Figure dancer={pose.dancer} is_happy={is_happy}/>
       </g>
     </g>
+  </g>
+}
+
+view Marker(landing: Landing) {
+  spot = evening.plan.marker_spot(landing.place)
+
+  <g class="marker" data-name={landing.dancer.name()} transform="translate({spot.svg()})">
+    <Token dancer={landing.dancer}/>
   </g>
 }
 

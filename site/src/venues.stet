@@ -65,9 +65,38 @@ pub fn Plan.hub(self, ring: Size) -> Point {
   Point {}.toward(@circles[ring].center, if @venue == :kitchen { 1.15 } else { 1.0 })
 }
 
+// A ring has an arrowhead in each gap between its places.
+pub fn Venue.arrow_angles(self) -> List<F64> {
+  List.filled_by(@ring_size, gap => @angle(F64(gap) + 0.5))
+}
+
+// How far the picture reaches past the circles.
+const margin = 58.0
+
+// Where a marker may go, as how far outward and down it is from a spot. Each is up against whoever
+// stands there, and leaves their face and emblem in view.
+const marker_offsets = [(46.0, 20.0), (46.0, 4.0), (0.0, 58.0), (-46.0, 20.0), (-46.0, 4.0)]
+const marker_radius = 22.0
+
+// Where a place's marker goes, which is the first of those that's in view and clear of the arrows.
+pub fn Plan.marker_spot(self, place: Size) -> Point {
+  spot = @spots[place]
+  outward = if spot.x < -1.0 { -1.0 } else { 1.0 }
+  reach = @venue.radius + margin - marker_radius
+  heads = @circles.flat_map(circle => @venue.arrow_angles().map(angle => circle.at(angle)))
+  for (across, down) in marker_offsets {
+    beside = Point { x: spot.x + across * outward, y: spot.y + down }
+    is_in_view = @circles.any(circle => max((beside.x - circle.center.x).abs(), (beside.y - circle.center.y).abs()) <= reach)
+    is_clear = heads.all(head => head.distance_to(beside) >= 2.0 * marker_radius)
+    if is_in_view and is_clear { return beside }
+  }
+
+  panic("{@venue.title} has no room for a marker at place {place}")
+}
+
 // The part of the plane that has the circles, and the dancers who stand on them.
 pub fn Plan.view_box(self) -> Text {
-  reach = @venue.radius + 58.0
+  reach = @venue.radius + margin
   var low = Point {}, high = Point {}
   for circle in @circles {
     low = Point { x: min(low.x, circle.center.x - reach), y: min(low.y, circle.center.y - reach) }

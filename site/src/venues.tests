@@ -49,3 +49,13 @@ test "two dancers who look side by side are, and the rest stand well apart" (ven
     }
   }
 }
+
+test "every place has room for a marker, which is plainly at that place" (venue: Venue) {
+  plan = venue.plan()
+  for place, spot in plan.spots {
+    marker = plan.marker_spot(place)
+    expect marker.distance_to(spot) < 60.0
+    expect plan.spots.count(other => other.distance_to(marker) < 75.0) == 1
+    for other in 0..place { expect plan.marker_spot(other).distance_to(marker) > 50.0 }
+  }
+}

@@ -2,6 +2,7 @@
 import ./advice { Advice, advise, is_right_for }
 import ./calls { Ruling }
 import ./dance { Dance }
+import ./forecast { are_marked, landings }
 import ./game { Game }
 import ./progress { Stars, stars_for }
 import ./signs { way_shown }
@@ -67,6 +68,11 @@ pub fn Visit.press(edit self, ring: Size, preview: Ruling?) -> Press {
 
   // A ring that the player calls never steps against the arrows that it was showing.
   claim if result is :called(ruling) { ruling.called.way == way_shown(old @game, preview, ring) }
+
+  // A call leaves everyone just where its markers showed.
+  claim if result is :called(_) {
+    are_marked(landings(old @game, ring), old @game.dancers(), @game.dancers())
+  }
 
   if @game.can_call(ring) and preview?.pulled?.ring == ring {
     @is_watching = false

@@ -11,11 +11,16 @@ const couples = [
 ]
 
 const names = [...couples.flat(), "Barnaby", "Villager 0"]
-const [shot, ...floors] = photograph([{
+const coming = ["Ivy", "Luna", "Tom", "Rose", "Goldie", "Kit"]
+const [shot, phone, ...floors] = photograph([{
   name: "partners",
   // Barnaby would wobble otherwise.
   steps: `tab = open_tab("/?dance=24"); tab.set_reduced_motion(true); wait(1s)`,
   selectors: names.map(name => `.guest[data-name='${name}'] .shadow`),
+}, {
+  name: "markers",
+  steps: `tab = open_tab("/?dance=24"); tab.resize(390, 800); tab.focus("Call C"); wait(1s)`,
+  selectors: coming.map(name => `.marker[data-name='${name}'] .backing`),
 }, ...["yard", "barn", "kitchen", "orchard", "green", "hall"].map((venue, at) => ({
   name: `floor-${venue}`,
   steps: `tab = open_tab("/?dance=${4 * (at + 1)}"); wait(1s)`,
@@ -64,6 +69,19 @@ for (const [lead, follow] of couples) {
   }
 
   others.push(lead)
+}
+
+// Even on a phone, a marker has plenty of its guest's color and of their emblem's.
+for (const [at, name] of coming.entries()) {
+  const [marker] = phone.boxes[at], { dress, emblem } = outfitOf(name), colors = []
+  for (let y = -6; y <= 7; y++) {
+    for (let x = -7; x <= 7; x++) colors.push(phone.colorAt(marker.x + x, marker.y + y))
+  }
+
+  for (const wanted of [dress, emblem.color]) {
+    const count = colors.filter(color => distance(color, wanted, visions[0]) < 10).length
+    assert(count >= 20, `${name}'s marker has ${count} pixels of ${wanted} in tmp/screenshots/markers.png`)
+  }
 }
 
 // The floor just in front of a guest. A ring's line may cross it, so this takes the median.
