@@ -14,7 +14,7 @@ import ./scenery { Scenery }
 import ./scorebook
 import ./solver
 import ./speaker { Speaker, WebAudio }
-import ./stage { Caption, Stage }
+import ./stage { Caption, Forecast, Stage }
 import ./stave { Stave }
 import ./visit { Visit }
 
@@ -46,7 +46,7 @@ view Page() {
     <title>"{evening.listing.title} · Two Left Feet"</title>
     <Masthead/>
     <main>
-      <Scenery><Stage/><Caption/></Scenery>
+      <Scenery><Stage/><Caption/><Forecast/></Scenery>
       <div class="dance-card">
         <card.Heading/>
         <Stave/>

@@ -151,7 +151,7 @@ test "nothing that's needed for play is cut off, in a window of any shape" {
       too_wide = ["html", ".masthead", ".tune", ".controls", ".message"].filter(
         part => tab.overflows_horizontally(css(part))
       )
-      off_stage = [".track", ".guest", ".caption span"].filter(
+      off_stage = [".track", ".guest", ".caption span", ".forecast span"].filter(
         part => not tab.bounding_boxes(css(part)).all(box => is_inside(box, stage))
       )
       expect (too_wide + off_stage).map(part => "{part} at {width}×{height}") == []

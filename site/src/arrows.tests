@@ -71,8 +71,11 @@ fn check_call(tab: BrowserTab, venue: Venue, ring: Size) {
 
   expect marked(tab, venue) == landings.join(" ")
 
+  forecast = tab.texts(css(".forecast"))
+
   dance_through(tab, letter)
   expect names_drawn(tab, venue) == foretold
+  expect forecast == tab.texts(css(".couples h3 b")).map(count => "Then {count} side by side.")
 }
 
 test "every dance is won by its recorded solution, and each call does what its arrows showed" {

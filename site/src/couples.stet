@@ -29,6 +29,13 @@ pub fn are_side_by_side(floor: Floor, dancers: [Dancer], couple: Couple) -> Bool
   false
 }
 
+pub fn count_together(floor: Floor, dancers: [Dancer]) -> Size {
+  proved require dancers.size == floor.place_count
+  claim result == Couple.all.count(couple => are_neighbors(floor, dancers, couple))
+
+  Couple.all.count(couple => are_side_by_side(floor, dancers, couple))
+}
+
 pub fn are_all_reunited(floor: Floor, dancers: [Dancer]) -> Bool {
   proved require dancers.size == floor.place_count
   claim result == every couple: Couple {

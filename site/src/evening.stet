@@ -49,6 +49,9 @@ pub live preview = if @previewed_ring is some(ring) and @is_dancing and @is_stil
   none
 }
 
+// The ring whose last press only previewed it, for as long as that preview lasts.
+pub live pressed_ring = @aims.first_where(aim => aim.aimer == :press)?.ring
+
 pub live landings = if @preview is some(ruling) {
   forecast.landings(@game, ruling.called.ring)
 } else {

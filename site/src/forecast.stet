@@ -1,5 +1,6 @@
 // What a call would lead to, which is shown while it's previewed.
 import ./calls { after_call }
+import ./couples { count_together }
 import ./game { Game }
 import ./guests { Dancer }
 
@@ -32,4 +33,10 @@ pub fn landings(game: Game, ring: Size) -> List<Landing> {
   }
 
   found
+}
+
+pub fn couples_after(game: Game, ring: Size) -> Size {
+  require ring < game.dance.floor.rings.size
+
+  count_together(game.dance.floor, after_call(game.dance.floor, game.dancers(), ring))
 }

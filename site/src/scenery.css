@@ -1,9 +1,8 @@
 .stage {
   position: relative;
   display: grid;
-  grid-template-rows: clamp(2.75rem, 14%, 8rem) minmax(0, 1fr) auto;
+  grid-template-rows: clamp(2.75rem, 14%, 8rem) minmax(0, 1fr) auto auto;
   grid-template-columns: minmax(0, 1fr);
-  row-gap: 0.4rem;
   min-height: 0;
   overflow: hidden;
   border-radius: 14px;
@@ -56,6 +55,6 @@
 }
 
 @media (max-height: 479px) {
-  .stage { grid-template-rows: minmax(0, 1fr) auto; row-gap: 0 }
+  .stage { grid-template-rows: minmax(0, 1fr) auto auto }
   .backdrop { display: none }
 }

@@ -2,8 +2,11 @@
 .guest, .marker { pointer-events: none }
 .shadow { fill: #0005 }
 
-.caption { display: grid; place-items: center; height: 3.25rem; margin: 0; padding: 0 0.5rem; text-align: center }
-.caption span { padding: 0.3rem 1rem; border-radius: 1rem; background: #140e1ccc; color: var(--chalk); line-height: 1.25 }
+.caption, .forecast { display: grid; margin: 0; padding: 0 0.5rem; text-align: center }
+.caption { place-items: end center; height: 3.25rem }
+.forecast { place-items: start center; height: 1.9rem; padding-top: 2px }
+.caption span, .forecast span { padding: 0.3rem 1rem; border-radius: 1rem; background: #140e1ccc; color: var(--chalk); line-height: 1.25 }
+.forecast span { padding-block: 0.1rem }
 .caption .stumbles { color: #ffb095 }
 
 .ribbon { fill: none; stroke: var(--dress); stroke-linecap: round; pointer-events: none; animation: appear 0.35s }
@@ -23,4 +26,5 @@
 
 @media (max-height: 479px) {
   .caption { height: 2.6rem; font-size: 0.8rem }
+  .forecast { height: 1.4rem; font-size: 0.8rem }
 }

@@ -48,6 +48,20 @@ pub view Caption() {
   </p>
 }
 
+pub view Forecast() {
+  <p class="forecast">
+    if evening.preview is some(ruling) {
+      <span>{words.describe_forecast(evening.game, ruling.called.ring)}</span>
+    }
+  </p>
+  // A press that moves nobody would otherwise be met with silence.
+  <p class="sr-only announcement" role="status">
+    if evening.pressed_ring is some(ring) and evening.game.can_call(ring) {
+      "{words.describe_ruling(evening.game.ruling(ring))} {words.describe_forecast(evening.game, ring)}"
+    }
+  </p>
+}
+
 view Guest(pose: Pose) {
   is_happy = pose.dancer.couple() is some(couple) and evening.joined_couples.has(couple)
 

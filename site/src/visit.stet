@@ -1,8 +1,9 @@
 // All the tries at one dance, from choosing it to leaving it, and the help that's been given.
 import ./advice { Advice, advise, is_right_for }
 import ./calls { Ruling }
+import ./couples { count_together }
 import ./dance { Dance }
-import ./forecast { are_marked, landings }
+import ./forecast { are_marked, couples_after, landings }
 import ./game { Game }
 import ./progress { Stars, stars_for }
 import ./signs { way_shown }
@@ -69,9 +70,10 @@ pub fn Visit.press(edit self, ring: Size, preview: Ruling?) -> Press {
   // A ring that the player calls never steps against the arrows that it was showing.
   claim if result is :called(ruling) { ruling.called.way == way_shown(old @game, preview, ring) }
 
-  // A call leaves everyone just where its markers showed.
+  // A call leaves everyone just where its markers showed, with as many couples as it foretold.
   claim if result is :called(_) {
     are_marked(landings(old @game, ring), old @game.dancers(), @game.dancers())
+      and couples_after(old @game, ring) == count_together(@game.dance.floor, @game.dancers())
   }
 
   if @game.can_call(ring) and preview?.pulled?.ring == ring {

@@ -1,6 +1,7 @@
 // The sentences that say what the picture shows.
 import ./advice { Advice }
 import ./calls { Ruling }
+import ./forecast { couples_after }
 import ./game { Game, Outcome }
 import ./program { Listing }
 import ./venues { ring_name }
@@ -36,6 +37,10 @@ pub fn describe_ruling(ruling: Ruling) -> Text {
   called = "{ring_name(ruling.called.ring)} steps {ruling.called.way.name}"
   pulled = ruling.pulled else return "{called}."
   "Barnaby! {called}, then pulls {ring_name(pulled.ring)} {pulled.way.name}."
+}
+
+pub fn describe_forecast(game: Game, ring: Size) -> Text {
+  "Then {couples_after(game, ring)} of {game.dance.couples().size} side by side."
 }
 
 pub fn describe_win(game: Game, was_helped: Bool) -> Text {
