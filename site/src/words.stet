@@ -3,6 +3,7 @@ import ./advice { Advice }
 import ./calls { Ruling }
 import ./forecast { couples_after }
 import ./game { Game, Outcome }
+import ./notebook { Entry }
 import ./program { Listing }
 import ./venues { ring_name }
 
@@ -41,6 +42,15 @@ pub fn describe_ruling(ruling: Ruling) -> Text {
 
 pub fn describe_forecast(game: Game, ring: Size) -> Text {
   "Then {couples_after(game, ring)} of {game.dance.couples().size} side by side."
+}
+
+pub fn describe_entry(entry: Entry) -> Text {
+  match entry {
+    :untried => "untried"
+    :won_in(calls) => "won in {calls}"
+    :dead_end => "dead end"
+    :best(together) => "best {together}"
+  }
 }
 
 pub fn describe_win(game: Game, was_helped: Bool) -> Text {
