@@ -52,7 +52,7 @@ main { display: grid; grid-template-columns: minmax(0, 1fr) min(23rem, 42vw); ga
   background: var(--paper);
   color: var(--ink);
 }
-:is(.tune, .couples) > h3 { display: flex; justify-content: space-between; margin: 0 0 0.4rem; font: 400 0.95rem var(--font-sans) }
+:is(.tune, .from-here, .couples) > h3 { display: flex; justify-content: space-between; margin: 0 0 0.4rem; font: 400 0.95rem var(--font-sans) }
 
 /* On a narrow screen that isn't a phone on its side, the card's parts go above and below the floor. */
 @media (max-width: 567px), (max-width: 860px) and (min-height: 480px) {
@@ -62,7 +62,7 @@ main { display: grid; grid-template-columns: minmax(0, 1fr) min(23rem, 42vw); ga
   main { display: flex; flex-direction: column; gap: 0.6rem; padding: 0.6rem 0; background: var(--paper); color: var(--ink) }
   .dance-card { display: contents }
   .dance-card > * { margin-inline: 0.75rem }
-  .dance-card > :is(.heading, .tune) { order: -1 }
+  .dance-card > :is(.heading, .tune, .from-here) { order: -1 }
   .dance-card > .couples { order: 1 }
 }
 

@@ -50,6 +50,7 @@ view Page() {
       <div class="dance-card">
         <card.Heading/>
         <Stave/>
+        <card.FromHere/>
         <card.Couples/>
         <card.Controls/>
         <card.Message/>

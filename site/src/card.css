@@ -1,6 +1,13 @@
 .heading p { margin: 0; color: var(--primary-text); font-size: 0.78rem; font-weight: 700; letter-spacing: 0.07em; text-transform: uppercase }
 .heading h2 { margin: 0; font-size: 1.9rem; line-height: 1.15 }
 
+.from-here { flex: none; min-height: 3.4rem }
+.from-here ul { display: flex; flex-wrap: wrap; gap: 0.25rem; margin: 0; padding: 0; list-style: none }
+.from-here li { flex: 1; margin: 0; padding: 0.15rem; border: 1px solid #c9b58e; border-radius: 8px; background: #fffaf0; font-size: 0.82rem; text-align: center; white-space: nowrap }
+.from-here .untried { border-style: dashed; background: none }
+.from-here .won { border-color: #d9a520; background: #ffe9a8 }
+.from-here .dead { background: #ffd9c9 }
+
 .couples ul { display: grid; grid-template-columns: repeat(3, 1fr); gap: 0.4rem; margin: 0; padding: 0; list-style: none }
 .couples li { position: relative; margin: 0; padding: 0.35rem 0.1rem 0.2rem; border: 1px dashed #c9b58e; border-radius: 8px; font-size: 0.78rem; text-align: center }
 .couples li.together { border: 1px solid #d9a520; background: #ffe9a8; font-weight: 700 }

@@ -6,6 +6,7 @@ import ./figures { Figure }
 import ./guests { Couple }
 import ./help { Rules }
 import ./rating { Rating }
+import ./venues { ring_name }
 import ./words
 
 pub view Heading() {
@@ -13,6 +14,26 @@ pub view Heading() {
     <p>{words.describe_listing(evening.listing)}</p>
     <h2>{evening.listing.title}</h2>
   </hgroup>
+}
+
+// This keeps its room when it's empty, so that the floor and the buttons stay where they are.
+pub view FromHere() {
+  <div class="from-here">
+    if evening.is_dancing {
+      <h3>"From here"</h3>
+      <ul>
+        for ring, entry in evening.entries key ring {
+          <li
+            class.won={entry is :won_in(_)}
+            class.dead={entry is :dead_end}
+            class.untried={entry is :untried}
+          >
+            <b>{ring_name(ring)}</b>" {words.describe_entry(entry)}"
+          </li>
+        }
+      </ul>
+    }
+  </div>
 }
 
 pub view Couples() {

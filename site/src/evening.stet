@@ -58,6 +58,10 @@ pub live landings = if @preview is some(ruling) {
   []
 }
 
+// What the notebook says of each ring's call.
+pub live entries =
+  List.filled_by(@game.dance.floor.rings.size, ring => @visit.notebook.entry(@game.calls + [ring]))
+
 pub live stars = @visit.stars()
 pub live can_start_over = not @game.calls.is_empty() or @is_watching
 pub live can_hint = @visit.can_hint()

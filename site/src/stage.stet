@@ -54,6 +54,7 @@ pub view Forecast() {
       <span>{words.describe_forecast(evening.game, ruling.called.ring)}</span>
     }
   </p>
+
   // A press that moves nobody would otherwise be met with silence.
   <p class="sr-only announcement" role="status">
     if evening.pressed_ring is some(ring) and evening.game.can_call(ring) {

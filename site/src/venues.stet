@@ -86,7 +86,9 @@ pub fn Plan.marker_spot(self, place: Size) -> Point {
   heads = @circles.flat_map(circle => @venue.arrow_angles().map(angle => circle.at(angle)))
   for (across, down) in marker_offsets {
     beside = Point { x: spot.x + across * outward, y: spot.y + down }
-    is_in_view = @circles.any(circle => max((beside.x - circle.center.x).abs(), (beside.y - circle.center.y).abs()) <= reach)
+    is_in_view = @circles.any(
+      circle => max((beside.x - circle.center.x).abs(), (beside.y - circle.center.y).abs()) <= reach
+    )
     is_clear = heads.all(head => head.distance_to(beside) >= 2.0 * marker_radius)
     if is_in_view and is_clear { return beside }
   }

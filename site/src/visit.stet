@@ -5,11 +5,13 @@ import ./couples { count_together }
 import ./dance { Dance }
 import ./forecast { are_marked, couples_after, landings }
 import ./game { Game }
+import ./notebook { Notebook }
 import ./progress { Stars, stars_for }
 import ./signs { way_shown }
 
 pub type Visit {
   pub readonly game: Game,
+  pub readonly notebook: Notebook,
   // The latest hint, for as long as it applies.
   pub readonly advice: Advice? = none,
   pub readonly was_helped: Bool = false,
@@ -37,7 +39,7 @@ pub fn Visit.new(take dance: Dance) -> Visit {
   claim identical(result.game.dance, dance) and result.game.calls.is_empty()
   claim not result.was_helped
 
-  Visit { game: Game(dance) }
+  Visit { game: Game(dance), notebook: Notebook(dance) }
 }
 
 pub fn Visit.stars(self) -> Stars {
@@ -82,6 +84,7 @@ pub fn Visit.press(edit self, ring: Size, preview: Ruling?) -> Press {
   }
 
   ruling = @game.call(ring) else return :refused
+  @notebook.write(@game)
   @advice = none
   @is_watching = false
   :called(ruling)

@@ -1,6 +1,7 @@
 // Plays the page at random beside a plain model of README.md's rules. The model takes the floors
 // and the starts from the program, and shares no other code with the game.
 import test_tabs { BrowserTab, css, open_tab, wait }
+import ./jottings { Jotting, Jottings }
 import ./onlooker { Silence, standing }
 import ./program { Listing, listings }
 import ./speaker { Speaker }
@@ -16,12 +17,18 @@ type Steps = List<Step> where it.size <= 14
 
 data Model {
   listing: Listing,
+  notebook: Jottings,
   calls: List<Int> = [],
   // While a hint is on show, how many calls it says to undo.
   hint: Int? = none,
   was_helped: Bool = false,
   is_watching: Bool = false,
   best: Int = 0,
+}
+
+fn Model.new(listing: Listing) -> Model {
+  (ring_count, bars) = (listing.dance.floor.rings.size, listing.dance.solution.size + 2)
+  Model { listing, notebook: Jottings { ring_count, bars } }
 }
 
 fn Model.rings(self) -> List<List<Size>> { @listing.dance.floor.rings.map(ring => ring.places) }
@@ -51,7 +58,7 @@ fn turned(names: [Text], ring: [Size], steps: Int) -> List<Text> {
   moved
 }
 
-fn Model.wins(self, calls: [Int]) -> Bool {
+fn Model.jotting(self, calls: [Int]) -> Jotting {
   names = @names_after(calls)
   var pairs = List<(Text, Text)>()
   for ring in @rings() {
@@ -60,12 +67,12 @@ fn Model.wins(self, calls: [Int]) -> Bool {
     }
   }
 
-  partners.all(
-    ((lead, follow)) => not names.has(lead)
-      or pairs.has((lead, follow))
-      or pairs.has((follow, lead))
-  )
+  together =
+    partners.count(((lead, follow)) => pairs.has((lead, follow)) or pairs.has((follow, lead)))
+  Jotting { calls, together, is_win: together == partners.count(((lead, _)) => names.has(lead)) }
 }
+
+fn Model.wins(self, calls: [Int]) -> Bool { @jotting(calls).is_win }
 
 // The fewest calls that win within the tune, going on from these.
 fn Model.way_home(self, calls: [Int]) -> List<Int>? {
@@ -88,6 +95,7 @@ fn Model.call(edit self, tab: BrowserTab, ring: Int) {
   tab.press(letters[ring].lower_ascii())
   if ring >= @rings().size or @wins(@calls) or @calls.size == @bars() { return }
   @calls.push(ring)
+  @notebook.dance(List.filled_by(@calls.size, last => @jotting(@calls[..last + 1])))
   (@hint, @is_watching) = (none, false)
   @best = max(@best, @stars())
 }
@@ -128,7 +136,7 @@ fn Model.play(edit self, tab: BrowserTab, step: Step) {
     }
     :reload => {
       tab.reload()
-      self = Model { listing: @listing, best: @best }
+      self = Model { ..Model(@listing), best: @best }
     }
   }
 }
@@ -153,6 +161,12 @@ fn Model.check_card(self, tab: BrowserTab) {
   expect tab.is_visible(
     "Call {advised[0]}. You’re {distance.with_noun("call", "calls")} from home."
   )
+}
+
+fn Model.check_notebook(self, tab: BrowserTab) {
+  row_size = if @wins(@calls) or @calls.size == @bars() { 0 } else { @rings().size }
+  expect tab.texts(css(".from-here li"))
+    == List.filled_by(row_size, ring => "{letters[ring]} {@notebook.entry(@calls + [ring])}")
 }
 
 fn Model.check_spoken_rings(self, tab: BrowserTab) {
@@ -183,12 +197,13 @@ fn Model.check_picture(self, tab: BrowserTab) {
 }
 
 fn play_through(number: Int, steps: [Step]) {
-  var model = Model { listing: listings[number - 1] }
+  var model = Model(listings[number - 1])
   tab = open_tab("/?dance={number}")
   tab.set_frame_rate(4)
   for step in steps + [:pause] {
     model.play(tab, step)
     model.check_card(tab)
+    model.check_notebook(tab)
     model.check_spoken_rings(tab)
   }
 }
