@@ -20,9 +20,10 @@ import ./visit { Visit }
 
 with Speaker = WebAudio {}
 
-// Only a call saves stars, and only a key or a ring's button makes one, so watching saves none.
+// Only a call saves stars, and only a key, a ring's button or Redo makes one, so watching saves none.
 claim never uses scorebook.award except [evening.press]
-claim never uses evening.press except [keys.press, arrows.CallButton]
+claim never uses evening.press except [keys.press, arrows.CallButton, evening.redo]
+claim never uses evening.redo except [keys.press, card.Controls]
 
 // Only Hint and Show me give away a call, since they count as help. An encore only asks the solver
 // whether it has a short cut.

@@ -108,6 +108,15 @@ pub view Controls() {
     <button disabled={evening.game.calls.is_empty()} on.click={evening.undo()}>
       <Icon name={icons.undo_2}/>"Undo"
     </button>
+    // Like a ring's button, this doesn't take the focus, which would end the preview that it goes
+    // by.
+    <button
+      disabled={evening.ring_to_redo is none}
+      on.mousedown.prevent={}
+      on.click={evening.redo()}
+    >
+      <Icon name={icons.redo_2}/>"Redo"
+    </button>
     <button disabled={not evening.can_start_over} on.click={evening.start_over()}>
       <Icon name={icons.skip_back}/>"Start over"
     </button>

@@ -62,6 +62,7 @@ pub live landings = if @preview is some(ruling) {
 pub live entries =
   List.filled_by(@game.dance.floor.rings.size, ring => @visit.notebook.entry(@game.calls + [ring]))
 
+pub live ring_to_redo = @visit.notebook.next_ring(@game.calls)
 pub live stars = @visit.stars()
 pub live can_start_over = not @game.calls.is_empty() or @is_watching
 pub live can_hint = @visit.can_hint()
@@ -129,6 +130,10 @@ pub fn press(ring: Size) {
     }
     :refused => return
   }
+}
+
+pub fn redo() {
+  if @ring_to_redo is some(ring) { press(ring) }
 }
 
 // Dances and plays the call that has just been made.

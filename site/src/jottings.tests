@@ -2,11 +2,12 @@
 
 pub data Jotting { calls: List<Int>, together: Int, is_win: Bool }
 
-// The lines are in the order that they were first danced.
-pub data Jottings { ring_count: Int, bars: Int, lines: List<Jotting> = [] }
+// `lines` is in the order that they were first danced, and `history` has every time that one was.
+pub data Jottings { ring_count: Int, bars: Int, lines: List<Jotting> = [], history: List<Jotting> = [] }
 
 // `beginnings` ends with the whole line.
 pub fn Jottings.dance(edit self, beginnings: [Jotting]) {
+  @history += beginnings
   for line in beginnings {
     if not @lines.has(line) { @lines.push(line) }
   }
@@ -21,4 +22,9 @@ pub fn Jottings.entry(self, beginning: [Int]) -> Text {
 
   ways_on = @ring_count.pow(@bars - beginning.size)
   if lines.count(line => line.calls.size == @bars) == ways_on { "dead end" } else { "best {most}" }
+}
+
+pub fn Jottings.next_ring(self, calls: [Int]) -> Int? {
+  latest = try @history.last_where(line => line.calls.starts_with(calls) and line.calls != calls)
+  latest.calls[calls.size]
 }

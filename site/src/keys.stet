@@ -4,7 +4,7 @@ import ./band
 import ./evening
 import ./venues { ring_name }
 
-pub type Action = call(Size) | undo | start_over | hint | music
+pub type Action = call(Size) | undo | redo | start_over | hint | music
 
 var listener = shortcuts.Listener()
 
@@ -16,6 +16,7 @@ live ring_commands = List.filled_by(evening.plan.circles.size, ring => Command {
 
 pub live commands = @ring_commands + [
   Command { id: Action.undo, label: "Undo", keys: "z" },
+  Command { id: Action.redo, label: "Redo", keys: "y" },
   Command { id: Action.start_over, label: "Start over", keys: "r" },
   Command { id: Action.hint, label: "Hint", keys: "h" },
   Command { id: Action.music, label: "Music on or off", keys: "m" },
@@ -28,6 +29,7 @@ pub fn press(key: KeyEvent) {
   match chosen {
     :call(ring) => evening.press(ring)
     :undo => evening.undo()
+    :redo => evening.redo()
     :start_over => if evening.can_start_over { evening.start_over() }
     :hint => evening.ask_for_hint()
     :music => band.toggle_mute()

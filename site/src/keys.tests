@@ -26,7 +26,7 @@ test "a disabled button's key leaves a hint and a press's preview as they were" 
   before = tab.screen()
   expect tab.is_visible("A steps clockwise.") and tab.is_visible("The fiddler whispers")
 
-  (button, key) = each(("Undo", "z"), ("Start over", "r"))
+  (button, key) = each(("Undo", "z"), ("Redo", "y"), ("Start over", "r"))
   expect tab.is_disabled(button)
   tab.press(key)
   expect tab.screen() == before

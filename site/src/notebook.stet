@@ -16,6 +16,8 @@ pub type Notebook {
   pub readonly dance: Dance,
   // For each line in the notebook, the best of those that begin with it.
   best_from: Map<List<Size>, Try> = Map(),
+  // The ring that came next, when a line that goes on from this one was last danced.
+  next_from: Map<List<Size>, Size> = Map(),
   dead_ends: Set<List<Size>> = Set(),
 }
 
@@ -24,6 +26,7 @@ pub fn Notebook.new(take dance: Dance) -> Notebook { Notebook { dance } }
 // Writes down the game's calls, and all their beginnings.
 pub fn Notebook.write(edit self, game: Game) {
   for made in 0..=game.calls.size { @add(copy game.calls[..made]) }
+  for made, ring in game.calls { @next_from[copy game.calls[..made]] = ring }
 }
 
 fn Notebook.add(edit self, line: List<Size>) {
@@ -60,3 +63,5 @@ pub fn Notebook.entry(self, beginning: List<Size>) -> Entry {
   if best.is_win { return :won_in(best.calls.size) }
   if @dead_ends.has(beginning) { :dead_end } else { :best(best.together) }
 }
+
+pub fn Notebook.next_ring(self, line: List<Size>) -> Size? { @next_from.get(line) }

@@ -35,6 +35,8 @@ fn Trial.dance(edit self, calls: [Int]) -> Game {
 // Compares all that's said at each point of the line.
 fn Trial.check_along(self, line: [Size]) {
   for made in 0..min(line.size + 1, @model.bars) {
+    expect @notebook.next_ring(copy line[..made]).map(ring => Int(ring))
+      == @model.next_ring(line[..made].map(call => Int(call)))
     for ring in 0..@notebook.dance.floor.rings.size {
       beginning = line[..made] + [ring]
       expect words.describe_entry(@notebook.entry(beginning))

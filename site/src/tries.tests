@@ -1,6 +1,6 @@
 // The notebook as the player meets it.
-import test_tabs { BrowserTab, css, open_tab, wait }
-import ./onlooker { Silence }
+import test_tabs { BrowserTab, css, open_blank_tab, open_tab, wait }
+import ./onlooker { Silence, standing }
 import ./speaker { Speaker }
 
 with test_tabs, Speaker = Silence {}
@@ -14,6 +14,8 @@ fn press_keys(tab: BrowserTab, keys: Str) {
 }
 
 fn row(tab: BrowserTab) -> Text { tab.texts(css(".from-here li")).join(", ") }
+
+fn tune(tab: BrowserTab) -> Text { tab.texts(css(".tune .called")).join("") }
 
 test "a call is a dead end once every way on from it has been danced" {
   tab = open_tab("/?dance=1")
@@ -59,4 +61,56 @@ test "leaving a dance or an encore empties its notebook, and choosing it again d
   expect row(tab) == "A best 0, B untried"
   tab.back()
   expect row(tab) == "A untried, B untried"
+}
+
+test "Redo only previews a ring that's drawn as pulled, and then calls it" {
+  tab = open_tab("/?dance=2")
+  press_keys(tab, "az")
+  tab.hover("Call B")
+  press_keys(tab, "y")
+  expect standing(tab, :yard) == ". Ned . . Ada . . Barnaby . ." and tab.is_visible("4 calls left")
+  expect tab.texts(css(".caption")) == ["A steps clockwise."]
+  expect tab.texts(css(".announcement")) == ["A steps clockwise. Then 0 of 1 side by side."]
+  press_keys(tab, "y")
+  expect standing(tab, :yard) == ". . Ned . . Ada . Barnaby . ." and tab.is_visible("3 calls left")
+  expect tab.is_disabled("Redo")
+}
+
+test "a click or a tap on Redo goes by the preview of the letter that has the focus" {
+  set_time_limit(60s)
+  tab = open_blank_tab()
+  tab.add_touch_screen()
+  tab.visit("/?dance=2")
+  press_keys(tab, "az")
+  tab.focus("Call B")
+  is_tap = each(false, true)
+  for expected in ["", "A"] {
+    if is_tap { tab.tap("Redo") } else { tab.click("Redo") }
+    expect tune(tab) == expected
+  }
+}
+
+test "Enter that's held on Redo makes one call" {
+  tab = open_tab("/?dance=1")
+  press_keys(tab, "bbbr")
+  tab.focus("Redo")
+  tab.key_down("enter")
+  for _ in 0..2 { tab.key_repeat("enter") }
+  expect tune(tab) == "B"
+}
+
+test "Show me writes nothing, but a call after some of its calls writes the whole line" {
+  tab = open_tab("/?dance=3")
+  tab.click("Show me")
+  wait(10s)
+  expect tune(tab) == "ABB"
+  press_keys(tab, "r")
+  expect row(tab) == "A untried, B untried" and tab.is_disabled("Redo")
+
+  tab.click("Show me")
+  wait(1500ms)
+  press_keys(tab, "br")
+  expect row(tab) == "A best 1, B untried"
+  press_keys(tab, "yyb")
+  expect tab.is_visible("Reunited!") and tab.count(css(".message .earned")) == 1
 }

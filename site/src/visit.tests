@@ -12,7 +12,7 @@ const letters: List<Text> = ["A", "B", "C", "D"]
 const partners: List<(Text, Text)> = [("Ned", "Ada"), ("Tom", "Rose"), ("Finn", "Pearl")]
 
 type Letter = Int where 0 <= it < 4
-type Step = call(Letter) | undo | start_over | hint | show_me | pause | finish | reload
+type Step = call(Letter) | undo | redo | start_over | hint | show_me | pause | finish | reload
 type Steps = List<Step> where it.size <= 14
 
 data Model {
@@ -93,6 +93,10 @@ fn Model.stars(self) -> Int {
 
 fn Model.call(edit self, tab: BrowserTab, ring: Int) {
   tab.press(letters[ring].lower_ascii())
+  @follow_call(ring)
+}
+
+fn Model.follow_call(edit self, ring: Int) {
   if ring >= @rings().size or @wins(@calls) or @calls.size == @bars() { return }
   @calls.push(ring)
   @notebook.dance(List.filled_by(@calls.size, last => @jotting(@calls[..last + 1])))
@@ -110,6 +114,10 @@ fn Model.play(edit self, tab: BrowserTab, step: Step) {
       if @calls.pop() is none { return }
       @hint = if @hint is some(count) and count > 0 { some(count - 1) } else { none }
       @is_watching = false
+    }
+    :redo => {
+      tab.press("y")
+      if @notebook.next_ring(@calls) is some(ring) { @follow_call(ring) }
     }
     :start_over => {
       tab.press("r")
@@ -167,6 +175,7 @@ fn Model.check_notebook(self, tab: BrowserTab) {
   row_size = if @wins(@calls) or @calls.size == @bars() { 0 } else { @rings().size }
   expect tab.texts(css(".from-here li"))
     == List.filled_by(row_size, ring => "{letters[ring]} {@notebook.entry(@calls + [ring])}")
+  expect tab.is_disabled("Redo") == (@notebook.next_ring(@calls) is none)
 }
 
 fn Model.check_spoken_rings(self, tab: BrowserTab) {
@@ -222,6 +231,6 @@ test "the page agrees with a plain model, whatever the player does" (
 test "it does for each thing that can come between some help and a win" {
   set_time_limit(120s)
   help = each(Step.hint, :show_me)
-  between = each(Step.call(2), :undo, :start_over, :hint, :show_me, :pause, :finish, :reload)
+  between = each(Step.call(2), :undo, :redo, :start_over, :hint, :show_me, :pause, :finish, :reload)
   play_through(9, [:call(1), help, between, :undo, :finish])
 }
