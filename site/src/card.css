@@ -25,6 +25,6 @@
 .message.reunited { background: #ffe08a }
 .message.out_of_tune { background: #ffd9c9 }
 
-.controls { display: grid; grid-template-columns: repeat(5, 1fr); gap: 0.4rem }
+.controls { display: grid; grid-template-columns: repeat(3, 1fr); gap: 0.4rem }
 .controls button { flex-direction: column; gap: 0.1rem; height: 3.2rem; padding: 0; font-size: 0.85rem; border: 1px solid #c9b58e; background: #fffaf0 }
 .controls button:hover:enabled { background: #fff }

@@ -120,6 +120,9 @@ pub view Controls() {
     <button disabled={not evening.can_start_over} on.click={evening.start_over()}>
       <Icon name={icons.skip_back}/>"Start over"
     </button>
+    <button disabled={not evening.has_best_try} on.click={evening.go_to_best_try()}>
+      <Icon name={icons.bookmark}/>"Best try"
+    </button>
     <button disabled={not evening.can_hint} on.click={evening.ask_for_hint()}>
       <Icon name={icons.lightbulb}/>"Hint"
     </button>

@@ -85,7 +85,7 @@ test "when the tune is over, nothing on the page gives the solution, and three s
     (3 of 3 stars) for 2 calls, without help
     Side by side0 of 1
     Ned & Adaapart
-    [Undo] [Redo, disabled] [Start over] [Hint] [Show me]
+    [Undo] [Redo, disabled] [Start over] [Best try, disabled] [Hint] [Show me]
     The tune is over
     Somebody is still on their own. Undo a call or two, or start over.
     """

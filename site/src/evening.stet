@@ -65,6 +65,7 @@ pub live entries =
 pub live ring_to_redo = @visit.notebook.next_ring(@game.calls)
 pub live stars = @visit.stars()
 pub live can_start_over = not @game.calls.is_empty() or @is_watching
+pub live has_best_try = @visit.best_try() is not none
 pub live can_hint = @visit.can_hint()
 
 task follow_address {
@@ -151,9 +152,22 @@ pub fn undo() {
 }
 
 pub fn start_over() {
+  clear_floor()
+  @visit.start_over()
+}
+
+// This awards no stars. A winning line got its own when it was first danced, and help that has
+// been taken since can only make them fewer.
+pub fn go_to_best_try() {
+  if not @has_best_try { return }
+  clear_floor()
+  @visit.go_to_best_try()
+}
+
+// Ends whatever is being shown, before the dancers are put somewhere else at once.
+fn clear_floor() {
   take_over()
   drop_aim(:press)
-  @visit.start_over()
   @movement = Motion {}
 }
 

@@ -21,6 +21,9 @@ pub fn Game.new(take dance: Dance) -> Game {
   Game { dance, calls: [] }
 }
 
+// The game of a player who has made these calls.
+pub fn Game.after(take dance: Dance, take calls: List<Size>) -> Game { Game { dance, calls } }
+
 pub fn Game.dancers(self) -> List<Dancer> {
   // Each place has one dancer, and each guest is in just one place.
   claim result.size == @dance.floor.place_count and is_permutation(result, @dance.start)

@@ -28,3 +28,7 @@ pub fn Jottings.next_ring(self, calls: [Int]) -> Int? {
   latest = try @history.last_where(line => line.calls.starts_with(calls) and line.calls != calls)
   latest.calls[calls.size]
 }
+
+pub fn Jottings.best_line(self) -> List<Int>? {
+  @lines.filter(line => line.together > 0).sorted_by(line => (-line.together, line.calls.size)).first()?.calls
+}

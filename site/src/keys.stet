@@ -4,7 +4,7 @@ import ./band
 import ./evening
 import ./venues { ring_name }
 
-pub type Action = call(Size) | undo | redo | start_over | hint | music
+pub type Action = call(Size) | undo | redo | start_over | best_try | hint | music
 
 var listener = shortcuts.Listener()
 
@@ -18,6 +18,7 @@ pub live commands = @ring_commands + [
   Command { id: Action.undo, label: "Undo", keys: "z" },
   Command { id: Action.redo, label: "Redo", keys: "y" },
   Command { id: Action.start_over, label: "Start over", keys: "r" },
+  Command { id: Action.best_try, label: "Best try", keys: "t" },
   Command { id: Action.hint, label: "Hint", keys: "h" },
   Command { id: Action.music, label: "Music on or off", keys: "m" },
 ]
@@ -31,6 +32,7 @@ pub fn press(key: KeyEvent) {
     :undo => evening.undo()
     :redo => evening.redo()
     :start_over => if evening.can_start_over { evening.start_over() }
+    :best_try => evening.go_to_best_try()
     :hint => evening.ask_for_hint()
     :music => band.toggle_mute()
   }

@@ -26,7 +26,7 @@ test "a disabled button's key leaves a hint and a press's preview as they were" 
   before = tab.screen()
   expect tab.is_visible("A steps clockwise.") and tab.is_visible("The fiddler whispers")
 
-  (button, key) = each(("Undo", "z"), ("Redo", "y"), ("Start over", "r"))
+  (button, key) = each(("Undo", "z"), ("Redo", "y"), ("Start over", "r"), ("Best try", "t"))
   expect tab.is_disabled(button)
   tab.press(key)
   expect tab.screen() == before

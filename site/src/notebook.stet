@@ -65,3 +65,9 @@ pub fn Notebook.entry(self, beginning: List<Size>) -> Entry {
 }
 
 pub fn Notebook.next_ring(self, line: List<Size>) -> Size? { @next_from.get(line) }
+
+// There's none until some line ends with a couple side by side.
+pub fn Notebook.best_line(self) -> List<Size>? {
+  best = try @best_from.get([])
+  if best.together > 0 { best.calls } else { none }
+}

@@ -34,6 +34,7 @@ fn Trial.dance(edit self, calls: [Int]) -> Game {
 
 // Compares all that's said at each point of the line.
 fn Trial.check_along(self, line: [Size]) {
+  expect @notebook.best_line()?.map(ring => Int(ring)) == @model.best_line()
   for made in 0..min(line.size + 1, @model.bars) {
     expect @notebook.next_ring(copy line[..made]).map(ring => Int(ring))
       == @model.next_ring(line[..made].map(call => Int(call)))

@@ -105,7 +105,9 @@ test "Show me writes nothing, but a call after some of its calls writes the whol
   wait(10s)
   expect tune(tab) == "ABB"
   press_keys(tab, "r")
-  expect row(tab) == "A untried, B untried" and tab.is_disabled("Redo")
+  expect row(tab) == "A untried, B untried"
+    and tab.is_disabled("Redo")
+    and tab.is_disabled("Best try")
 
   tab.click("Show me")
   wait(1500ms)
@@ -113,4 +115,86 @@ test "Show me writes nothing, but a call after some of its calls writes the whol
   expect row(tab) == "A best 1, B untried"
   press_keys(tab, "yyb")
   expect tab.is_visible("Reunited!") and tab.count(css(".message .earned")) == 1
+}
+
+test "Best try goes to the shortest of the best lines, and counts as dancing it again" {
+  tab = open_tab("/?dance=24")
+  press_keys(tab, "adcrdcarbcr")
+  expect row(tab) == "A best 2, B best 1, C untried, D best 2"
+  tab.press("t")
+  expect tune(tab) == "DC" and tab.texts(css("h3 b")) == ["7 calls left", "2 of 6"]
+  expect tab.is_disabled("Best try") and tab.count(css(".is-turning")) == 0
+  press_keys(tab, "zz")
+  for expected in ["D", "DC", "DCA"] {
+    press_keys(tab, "y")
+    expect tune(tab) == expected
+  }
+}
+
+test "of two lines that are as good, Best try goes to the first, and a reload forgets both" {
+  tab = open_tab("/?dance=8")
+  press_keys(tab, "cbraa")
+  expect tab.is_visible("1 of 3")
+  tab.click("Best try")
+  expect tune(tab) == "CB" and tab.texts(css("h3 b")) == ["5 calls left", "1 of 3"]
+  expect tab.texts(css(".couples .together")) == ["Robin & Ivy together"]
+  tab.reload()
+  expect row(tab) == "A untried, B untried, C untried"
+  expect tab.is_disabled("Redo") and tab.is_disabled("Best try")
+}
+
+test "Best try shows a win with the stars that it would earn now" {
+  tab = open_tab("/?dance=1")
+  press_keys(tab, "abbb")
+  expect tab.count(css(".message .earned")) == 2
+  press_keys(tab, "r")
+  expect row(tab) == "A won in 4, B untried"
+  tab.click("Best try")
+  expect tab.is_visible("Reunited!") and tab.count(css(".message .earned")) == 2
+
+  press_keys(tab, "rh")
+  expect tab.is_visible("The fiddler whispers")
+  tab.click("Best try")
+  expect not tab.is_visible("The fiddler whispers") and tab.count(css(".message .earned")) == 1
+  tab.click("Program")
+  expect tab.is_visible("2 of 72 stars")
+  tab.click("Close")
+
+  press_keys(tab, "raar")
+  expect row(tab) == "A won in 2, B untried"
+}
+
+test "Best try ends a showing, a step or a press's preview" {
+  tab = open_tab("/?dance=24")
+  press_keys(tab, "dc")
+  at_best = standing(tab, :hall)
+  press_keys(tab, "r")
+  match each("showing", "step", "preview") {
+    "showing" => tab.click("Show me")
+    "step" => tab.press("b")
+    else => {
+      tab.hover("Call C")
+      tab.press("d")
+      tab.hover(css("h1"))
+    }
+  }
+
+  wait(200ms)
+  tab.press("t")
+  expect standing(tab, :hall) == at_best
+  wait(10s)
+  expect tune(tab) == "DC" and tab.is_visible("Press a letter to call its ring.")
+}
+
+test "the keys still work once a button that had the focus is disabled" {
+  set_time_limit(60s)
+  tab = open_tab("/?dance=8")
+
+  // Asking about the layout moves the test to Chromium, where the focus behaves as it really does.
+  _ = tab.bounding_box("Redo")
+  press_keys(tab, "cbz")
+  tab.press_in(each("Redo", "Best try"), "enter")
+  expect tune(tab) == "CB"
+  press_keys(tab, "z")
+  expect tune(tab) == "C"
 }

@@ -114,6 +114,19 @@ pub fn Visit.start_over(edit self) {
   @is_watching = false
 }
 
+// The line that Best try would go to, unless it's disabled.
+pub fn Visit.best_try(self) -> List<Size>? {
+  line = try @notebook.best_line()
+  if line == @game.calls { none } else { line }
+}
+
+pub fn Visit.go_to_best_try(edit self) {
+  line = @best_try() else return
+  @start_over()
+  @game = Game.after(@game.dance, line)
+  @notebook.write(@game)
+}
+
 pub fn Visit.can_hint(self) -> Bool { @game.outcome() != :reunited }
 
 pub fn Visit.ask_for_hint(edit self) {

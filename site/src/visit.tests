@@ -12,7 +12,19 @@ const letters: List<Text> = ["A", "B", "C", "D"]
 const partners: List<(Text, Text)> = [("Ned", "Ada"), ("Tom", "Rose"), ("Finn", "Pearl")]
 
 type Letter = Int where 0 <= it < 4
-type Step = call(Letter) | undo | redo | start_over | hint | show_me | pause | finish | reload
+
+type Step =
+  | call(Letter)
+  | undo
+  | redo
+  | start_over
+  | best_try
+  | hint
+  | show_me
+  | pause
+  | finish
+  | reload
+
 type Steps = List<Step> where it.size <= 14
 
 data Model {
@@ -98,7 +110,11 @@ fn Model.call(edit self, tab: BrowserTab, ring: Int) {
 
 fn Model.follow_call(edit self, ring: Int) {
   if ring >= @rings().size or @wins(@calls) or @calls.size == @bars() { return }
-  @calls.push(ring)
+  @follow_line(@calls + [ring])
+}
+
+fn Model.follow_line(edit self, take calls: List<Int>) {
+  @calls = calls
   @notebook.dance(List.filled_by(@calls.size, last => @jotting(@calls[..last + 1])))
   (@hint, @is_watching) = (none, false)
   @best = max(@best, @stars())
@@ -123,6 +139,10 @@ fn Model.play(edit self, tab: BrowserTab, step: Step) {
       tab.press("r")
       if @calls.is_empty() and not @is_watching { return }
       (@calls, @hint, @is_watching) = ([], none, false)
+    }
+    :best_try => {
+      tab.press("t")
+      if @notebook.best_line() is some(line) and line != @calls { @follow_line(line) }
     }
     :hint => {
       tab.press("h")
@@ -176,6 +196,7 @@ fn Model.check_notebook(self, tab: BrowserTab) {
   expect tab.texts(css(".from-here li"))
     == List.filled_by(row_size, ring => "{letters[ring]} {@notebook.entry(@calls + [ring])}")
   expect tab.is_disabled("Redo") == (@notebook.next_ring(@calls) is none)
+  expect tab.is_disabled("Best try") == ((@notebook.best_line() else @calls) == @calls)
 }
 
 fn Model.check_spoken_rings(self, tab: BrowserTab) {
@@ -231,6 +252,17 @@ test "the page agrees with a plain model, whatever the player does" (
 test "it does for each thing that can come between some help and a win" {
   set_time_limit(120s)
   help = each(Step.hint, :show_me)
-  between = each(Step.call(2), :undo, :redo, :start_over, :hint, :show_me, :pause, :finish, :reload)
+  between = each(
+    Step.call(2),
+    :undo,
+    :redo,
+    :start_over,
+    :best_try,
+    :hint,
+    :show_me,
+    :pause,
+    :finish,
+    :reload,
+  )
   play_through(9, [:call(1), help, between, :undo, :finish])
 }
