@@ -43,8 +43,8 @@ main { display: grid; grid-template-columns: minmax(0, 1fr) min(23rem, 42vw); ga
 .dance-card {
   display: flex;
   flex-direction: column;
-  gap: clamp(0.5rem, 5dvh - 1.6rem, 1.3rem);
-  padding: 1.3rem 1.4rem;
+  gap: clamp(0.5rem, 5dvh - 2.1rem, 1.3rem);
+  padding: 1.1rem 1.4rem;
   overflow-y: auto;
   border-radius: 14px;
   outline: 1px solid #c9b58e;

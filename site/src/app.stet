@@ -20,7 +20,8 @@ import ./visit { Visit }
 
 with Speaker = WebAudio {}
 
-// Only a call saves stars, and only a key, a ring's button or Redo makes one, so watching saves none.
+// Only a call saves stars, and only a key, a ring's button or Redo makes one, so watching saves
+// none.
 claim never uses scorebook.award except [evening.press]
 claim never uses evening.press except [keys.press, arrows.CallButton, evening.redo]
 claim never uses evening.redo except [keys.press, card.Controls]

@@ -159,6 +159,25 @@ test "nothing that's needed for play is cut off, in a window of any shape" {
   }
 }
 
+test "the floor, the row and all six buttons are in view together, and stay where they are" {
+  set_time_limit(120s)
+
+  // These have the longest title, the longest tune and the most couples.
+  tab = open_tab(each("/?dance=15", "/?dance=16", "/?dance=24"))
+  tab.set_reduced_motion(true)
+  (width, height) = each((1280, 800), (390, 800))
+  tab.resize(width, height)
+  window = BoundingBox { x: 0.0, y: 0.0, width: F64(width), height: F64(height) }
+  parts = tab.bounding_boxes(css(".floor, .from-here, .controls button"))
+  expect parts.size == 8 and parts.all(part => is_inside(part, window))
+  expect tab.bounding_boxes(css(".from-here li")).size >= 2
+  expect tab.bounding_boxes(css(".from-here li")).all(entry => is_inside(entry, window))
+
+  for _ in 0..10 { tab.press("b") }
+  expect tab.is_visible("The tune is over")
+  expect tab.bounding_boxes(css(".floor, .from-here, .controls button")) == parts
+}
+
 test "clicking about at random breaks nothing" {
   set_time_limit(120s)
   tab = open_tab("/?dance=11")

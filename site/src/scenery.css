@@ -51,7 +51,7 @@
 @keyframes bowing { to { translate: 5px -11px } }
 
 @media (max-width: 567px), (max-width: 860px) and (min-height: 480px) {
-  .stage { height: min(100vw + 5rem, 58dvh); min-height: 21rem; border-radius: 0 }
+  .stage { grid-template-rows: 2.75rem minmax(0, 1fr) auto auto; height: min(100vw + 5rem, 58dvh); min-height: 21rem; border-radius: 0 }
 }
 
 @media (max-height: 479px) {

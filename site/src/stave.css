@@ -1,6 +1,6 @@
 ol { display: grid; grid-template-columns: repeat(5, 1fr); margin: 0; padding: 0; list-style: none }
 li { position: relative; margin: 0 }
-li svg { display: block; width: 100%; height: 3.1rem; overflow: visible }
+li svg { display: block; width: 100%; height: 2.8rem; overflow: visible }
 .lines { fill: none; stroke: #a8936c; stroke-width: 0.8 }
 .notes { fill: var(--ink); stroke: var(--ink); transition: opacity 0.3s }
 .beam { stroke-width: 3 }
