@@ -58,6 +58,17 @@ test "the help lists this floor's keys, which do nothing until it's closed" {
   expect tab.is_visible("4 calls left")
 }
 
+test "the help explains markers, a pulled ring's first press and the notebook, and has their keys" {
+  tab = open_tab("/?dance=1")
+  tab.click("How to play")
+  for words in ["marker", "first press", "From here", "Untried", "Won in 4", "Dead end", "Best 2"] {
+    expect tab.has_text(css("dialog"), words)
+  }
+
+  expect tab.texts(css("dialog dt"))[2..6] == ["Undo", "Redo", "Start over", "Best try"]
+  expect tab.texts(css("dialog dd"))[2..6] == ["Z", "Y", "R", "T"]
+}
+
 test "holding Space on the winning call doesn't go on to press Encore" {
   tab = open_tab("/?dance=24")
   for key in ["d", "c", "b", "a", "d", "b"] { tab.press(key) }
