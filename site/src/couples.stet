@@ -33,6 +33,10 @@ pub fn count_together(floor: Floor, dancers: [Dancer]) -> Size {
   proved require dancers.size == floor.place_count
   claim result == Couple.all.count(couple => are_neighbors(floor, dancers, couple))
 
+  // Only a win has every couple that came.
+  spec came = Couple.all.count(couple => dancers.has(:lead(couple)))
+  claim result <= came and (result == came) == are_all_reunited(floor, dancers)
+
   Couple.all.count(couple => are_side_by_side(floor, dancers, couple))
 }
 

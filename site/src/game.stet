@@ -6,6 +6,15 @@ import ./guests { Couple, Dancer }
 
 pub type Outcome = dancing | reunited | out_of_tune
 
+// Whether a player could make these calls: they fit the tune, and none comes after a win.
+pub spec fn is_line(dance: Dance, calls: List<Size>) -> Bool {
+  calls.size <= min(dance.bars, Size.max_items())
+    and can_be_called(dance.floor, calls)
+    and every made in 0..calls.size {
+      not are_all_reunited(dance.floor, after_calls(dance.floor, dance.start, calls[..made]))
+    }
+}
+
 pub type Game { pub readonly dance: Dance, pub readonly calls: List<Size> }
   claim @calls.size <= @dance.bars and can_be_called(@dance.floor, @calls)
 
@@ -22,7 +31,12 @@ pub fn Game.new(take dance: Dance) -> Game {
 }
 
 // The game of a player who has made these calls.
-pub fn Game.after(take dance: Dance, take calls: List<Size>) -> Game { Game { dance, calls } }
+pub fn Game.after(take dance: Dance, take calls: List<Size>) -> Game {
+  proved require is_line(dance, calls)
+  claim identical(result.dance, dance) and result.calls == calls
+
+  Game { dance, calls }
+}
 
 pub fn Game.dancers(self) -> List<Dancer> {
   // Each place has one dancer, and each guest is in just one place.

@@ -3,7 +3,12 @@
 pub data Jotting { calls: List<Int>, together: Int, is_win: Bool }
 
 // `lines` is in the order that they were first danced, and `history` has every time that one was.
-pub data Jottings { ring_count: Int, bars: Int, lines: List<Jotting> = [], history: List<Jotting> = [] }
+pub data Jottings {
+  ring_count: Int,
+  bars: Int,
+  lines: List<Jotting> = [],
+  history: List<Jotting> = [],
+}
 
 // `beginnings` ends with the whole line.
 pub fn Jottings.dance(edit self, beginnings: [Jotting]) {
@@ -30,5 +35,8 @@ pub fn Jottings.next_ring(self, calls: [Int]) -> Int? {
 }
 
 pub fn Jottings.best_line(self) -> List<Int>? {
-  @lines.filter(line => line.together > 0).sorted_by(line => (-line.together, line.calls.size)).first()?.calls
+  @lines
+    .filter(line => line.together > 0)
+    .sorted_by(line => (-line.together, line.calls.size))
+    .first()?.calls
 }

@@ -35,9 +35,14 @@ pub type Visit {
   claim every method except [ask_for_hint, start_watching] { @was_helped == old @was_helped }
   claim every method { identical(@game.dance, old @game.dance) }
 
+  // Only the player's own calls are written down, and nothing else changes the notebook.
+  claim identical(@notebook.dance, @game.dance)
+  claim every method except [press, go_to_best_try] { identical(@notebook, old @notebook) }
+
 pub fn Visit.new(take dance: Dance) -> Visit {
   claim identical(result.game.dance, dance) and result.game.calls.is_empty()
   claim not result.was_helped
+  claim every line: List<Size> { not result.notebook.has(line) }
 
   Visit { game: Game(dance), notebook: Notebook(dance) }
 }
@@ -78,6 +83,15 @@ pub fn Visit.press(edit self, ring: Size, preview: Ruling?) -> Press {
       and couples_after(old @game, ring) == count_together(@game.dance.floor, @game.dancers())
   }
 
+  // It writes down its whole line and that line's beginnings, and any other press writes nothing.
+  claim if result is :called(_) {
+    every line: List<Size> {
+      @notebook.has(line) == ((old @notebook).has(line) or line.is_prefix_of(@game.calls))
+    }
+  } else {
+    identical(@notebook, old @notebook)
+  }
+
   if @game.can_call(ring) and preview?.pulled?.ring == ring {
     @is_watching = false
     return :only_previewed
@@ -116,11 +130,22 @@ pub fn Visit.start_over(edit self) {
 
 // The line that Best try would go to, unless it's disabled.
 pub fn Visit.best_try(self) -> List<Size>? {
+  claim result == if @notebook.best_line() == @game.calls { none } else { @notebook.best_line() }
+
   line = try @notebook.best_line()
   if line == @game.calls { none } else { line }
 }
 
 pub fn Visit.go_to_best_try(edit self) {
+  claim match (old self).best_try() {
+    some(line) => @game.calls == line and @advice is none and not @is_watching
+    none => identical(self, old self)
+  }
+
+  // It only goes where the player has been, so it adds no line.
+  claim identical(self, old self) or (old @notebook).has(@game.calls)
+  claim every line: List<Size> { @notebook.has(line) == (old @notebook).has(line) }
+
   line = @best_try() else return
   @start_over()
   @game = Game.after(@game.dance, line)
