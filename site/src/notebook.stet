@@ -63,6 +63,7 @@ pub type Notebook {
     }
   }
 
+  // Each line's best has been danced and begins with it, and no other such line is better.
   claim every line: List<Size> {
     if @best_from.get(line) is some(best) {
       @best_from.has(best.calls)
@@ -101,7 +102,6 @@ proof fn spent_by_next_call(dance: Dance, danced: Map<List<Size>, Try>, beginnin
       or (danced.has(line) and not wins(dance, line))
   } by {
     if is_line(dance, line) and beginning.is_prefix_of(line) and line.size > beginning.size {
-      prove (beginning + [line[beginning.size]]).is_prefix_of(line)
       prove is_spent(dance, danced, beginning + [line[beginning.size]])
     }
   }
@@ -167,8 +167,6 @@ fn Notebook.add(edit self, line: List<Size>) {
   prove tried.together == score(@dance, line) and tried.is_win == wins(@dance, line)
   prove every beginning: List<Size> {
     not beginning.is_prefix_of(line) or beginning == line or @best_from.has(beginning)
-  } by {
-    if beginning.is_prefix_of(line) { prove beginning == line[..beginning.size] }
   }
 
   rank(edit @best_from, tried)
@@ -295,7 +293,7 @@ pub fn Notebook.best_line(self) -> List<Size>? {
     none => every line: List<Size> { not @has(line) or score(@dance, line) == 0 }
   }
 
-  prove every line: List<Size> { List<Size>().is_prefix_of(line) }
+  // Every line begins with the empty one.
   best = try @best_from.get([])
   if best.together > 0 { best.calls } else { none }
 }
