@@ -74,3 +74,22 @@ test "it agrees all through dancing every line, which is what makes dead ends" {
   expect trial.notebook.entry([solution[0]]) == :won_in(solution.size)
   expect trial.notebook.dead_ends.size > 0
 }
+
+// Dances every line that goes on from the game.
+fn dance_every_way(edit notebook: Notebook, edit game: Game) {
+  for ring in 0..game.dance.floor.rings.size {
+    if game.call(ring) is none { return }
+    notebook.write(game)
+    dance_every_way(edit notebook, edit game)
+    _ = game.undo()
+  }
+}
+
+test "thousands of lines on the largest floor come to one dead end" {
+  set_time_limit(120s)
+  dance = listings[23].dance
+  var notebook = Notebook(dance), game = Game.after(dance, [1, 1, 1])
+  dance_every_way(edit notebook, edit game)
+  expect notebook.best_from.size > 5000
+  expect notebook.entry([1, 1, 1]) == :dead_end and notebook.entry([1, 1]) is :best(_)
+}
