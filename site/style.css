@@ -57,6 +57,8 @@ main { display: grid; grid-template-columns: minmax(0, 1fr) min(23rem, 42vw); ga
 /* On a narrow screen that isn't a phone on its side, the card's parts go above and below the floor. */
 @media (max-width: 567px), (max-width: 860px) and (min-height: 480px) {
   .page { height: auto; min-height: 100dvh }
+  /* A win's button takes the focus. This only scrolls it just into view, so the row isn't lost. */
+  :root:has(.message.reunited) { scroll-padding-top: calc(100dvh - 6rem) }
   .masthead { padding: 0.4rem 0.75rem; gap: 0 }
   .masthead h1 { font-size: 1.35rem }
   main { display: flex; flex-direction: column; gap: 0.6rem; padding: 0.6rem 0; background: var(--paper); color: var(--ink) }

@@ -178,6 +178,20 @@ test "the floor, the row and all six buttons are in view together, and stay wher
   expect tab.bounding_boxes(css(".floor, .from-here, .controls button")) == parts
 }
 
+test "on a phone, a win scrolls to its button, but not so far as to lose the row" {
+  set_time_limit(120s)
+  (number, keys) = each((3, "abb"), (24, "dcbadbc"))
+  tab = open_tab("/?dance={number}")
+  tab.set_reduced_motion(true)
+  tab.resize(390, 800)
+  window = BoundingBox { x: 0.0, y: 0.0, width: 390.0, height: 800.0 }
+  for key in keys.chars { tab.press("{key}") }
+  expect is_inside(tab.bounding_box(css(".message .button")), window)
+  tab.press("r")
+  parts = tab.bounding_boxes(css(".floor, .from-here, .controls button"))
+  expect parts.size == 8 and parts.all(part => is_inside(part, window))
+}
+
 test "clicking about at random breaks nothing" {
   set_time_limit(120s)
   tab = open_tab("/?dance=11")
