@@ -97,6 +97,22 @@ before anything is drawn or saved.
   tested.
 - **A press of the ring that the preview pulls moves nobody and uses none of the tune,** and it ends
   any watching. That it then moves the preview is only tested.
+- **A call leaves everyone where its markers were worked out to be,** with as many couples side by
+  side as it foretold. There's a marker for each partner or Barnaby who changes place, and for
+  nobody else. Drawing them, for the call that's previewed, is only tested.
+- **The notebook has just the lines that the player's calls have ended, and their beginnings.** It
+  starts empty. A previewing press, Undo, Start over, Hint and Show me leave it as it was.
+- **An entry tells only of lines in the notebook.** It's "untried" exactly when there are none, and
+  otherwise its number is the shortest win's calls or the most couples. It's only "dead end" if
+  every way on has been danced and none wins. That it always says so then, and that the row asks
+  about the right calls, are only tested.
+- **Redo's ring continues a line in the notebook,** and writing a line makes it the latest way on
+  from each of its beginnings. That Redo hands that ring to the same press as a key does is only
+  tested.
+- **Best try goes to a line in the notebook that a player could dance,** and no line there has more
+  couples side by side, or as many in fewer calls. It ends a hint and any watching, and its stars
+  follow the same rule as any win's. That a tie goes to the first danced, and that it counts as
+  dancing the line again, are only tested.
 - **An undo takes back just the last call,** reports what that call had done, and always lets play
   go on.
 - **No dance can exist without a recorded solution that fits its tune** and reunites every couple.
@@ -122,13 +138,14 @@ before anything is drawn or saved.
 - **Only a win earns stars:** one after help, and otherwise three in no more calls than the recorded
   solution, or two in more. Watching earns none.
 - **A result raises its own dance's stars to the better of the two, and changes no other's.**
-  The compiler checks that only a call by a key or a ring's button awards any. Passing it the right
-  dance and stars, and saving them, are only tested.
+  The compiler checks that only a call by a key, a ring's button or Redo awards any. Passing it the
+  right dance and stars, and saving them, are only tested.
 - **From the entries of a damaged save, each dance gets its best sound one,** or else no stars.
   Reading the entries from the text, and telling which are sound, are only tested.
 
-The claims about a recorded solution, a kept hint and play after an undo assume that replaying the
-calls returns. It's proved to end, but not to fit on the stack. The longest tune has ten calls.
+The claims about a recorded solution, a kept hint, the notebook and play after an undo assume that
+replaying the calls returns. It's proved to end, but not to fit on the stack. The longest tune has
+ten calls.
 
 ## What's checked as it runs
 
@@ -144,11 +161,18 @@ calls returns. It's proved to end, but not to fit on the stack. The longest tune
   showed.
 - That the arrows can be seen. site/test/arrows.mjs reads their colors and directions from
   screenshots of each floor, of three previews and of a phone, and sees that a ring has no
-  arrowheads in mid-step.
+  arrowheads in mid-step. It also sees that nothing covers one in the Harvest Hall.
+- The markers and "Then 2 of 6 side by side", against every call of those solutions and tunes. Every
+  place on every floor has room for a marker. On a phone, none covers a face, an emblem or a letter
+  in the previews that are tried, and site/test/partners.mjs reads their colors.
+- The notebook beside a plain model, on random lines and on every line of five dances. That
+  thousands of lines don't slow a press was measured by hand: in Chromium, one took about 0.6 ms
+  with 2,000 lines and with 50,000.
 - Which call is previewed, under random moves of the pointer and the focus, and all through Show me.
 - That a key, a click or a tap does what its ring was showing, and what ends a press's preview. No
   test uses a pen.
-- What a screen reader is told of each ring, beside both the arrows and the plain model.
+- What a screen reader is told of each ring, beside both the arrows and the plain model, and the
+  text that it's given to announce. No test uses a real one.
 - That partners share a color and an emblem that nobody else has. site/test/partners.mjs reads the
   colors from screenshots. For each of the three kinds of vision, it works out how far each couple
   is from the others, the gray guests and all six floors, and its emblem's contrast.
@@ -159,7 +183,8 @@ calls returns. It's proved to end, but not to fit on the stack. The longest tune
 - That what's salvaged from a damaged save is shown and saved again, and the old text is kept aside.
 - That an encore's address goes on meaning the same dance, for one encore on each floor.
 - The counts on the card, the keys and holding them, touch, addresses and two tabs at once.
-- That nothing is cut off, in windows from 320 by 256 to 1280 by 800.
+- That nothing is cut off, in windows from 320 by 256 to 1280 by 800, and that the floor, the row
+  and the buttons are in view together.
 - The notes that each call plays, and muting. No test judges how the music sounds.
 
 ## The code
@@ -168,12 +193,13 @@ It's all in site/src, with each file's tests and styles beside it. The scripts a
 
 | Part | Files |
 |-|-|
-| The rules | guests, floor, calls, couples, dance, game, signs, solver, advice, visit, progress |
+| The rules | guests, floor, calls, couples, dance, game, signs, forecast, notebook, solver, advice, visit, progress |
 | The puzzles | venues, geometry, program, encores |
 | Other plain code | motion, tune, words |
 | The page's state | evening, address, scorebook, keys, band, speaker |
 | The views | app, stage, arrows, figures, scenery, card, stave, rating, chooser, help |
 
 It uses Stet's look, icons, dialogs, tooltips and shortcuts. It leaves out extra/undo, because a
-game is already its list of calls, and an undo has to know which call to dance backwards. It leaves
-out toasts, because news of the dance has to stay on the card until the player acts on it.
+game is already its list of calls, an undo has to know which call to dance backwards, and Redo
+follows any branch of the notebook. It leaves out toasts, because news of the dance has to stay on
+the card until the player acts on it.
