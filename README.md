@@ -5,10 +5,10 @@ steps clockwise, unless Barnaby is in it: then it goes backwards, and pulls the 
 Get every couple side by side before the tune ends.
 
 Press a ring's letter, on the floor or the keyboard, to call it. Point at a letter to preview the
-whole call, and see where it would leave everyone. A notebook keeps your tries, and Redo and Best try
-go back to them. Undo is free, Hint gives the next call or says how far to go back, and Show me plays
-the recorded solution. There are 24 dances on six floors, and 999 encores that are made up from their
-number. Each has its own address, such as `?dance=7` or `?encore=300`.
+whole call, and see where it would leave everyone. A notebook keeps your tries, and Redo and Best
+try go back to them. Undo is free, Hint gives the next call or says how far to go back, and Show me
+plays the recorded solution. There are 24 dances on six floors, and 999 encores that are made up
+from their number. Each has its own address, such as `?dance=7` or `?encore=300`.
 
 It's a page of HTML and SVG, written in Stet. Stet's pages are experimental, and this one has only
 been tried in Chromium. It needs Node 22.15 or later to run or test.
@@ -100,8 +100,8 @@ before anything is drawn or saved.
 - **A call leaves everyone where its markers were worked out to be,** with as many couples side by
   side as it foretold. There's a marker for each partner or Barnaby who changes place, and for
   nobody else. Drawing them, for the call that's previewed, is only tested.
-- **The notebook has just the lines that the player's calls have ended, and their beginnings.** It
-  starts empty. A previewing press, Undo, Start over, Hint and Show me leave it as it was.
+- **The notebook starts empty, and only the player's call adds to it:** that call's whole line, and
+  its beginnings. A previewing press, Undo, Start over, Hint and Show me leave it as it was.
 - **An entry tells only of lines in the notebook.** It's "untried" exactly when there are none, and
   otherwise its number is the shortest win's calls or the most couples. It's only "dead end" if
   every way on has been danced and none wins. That it always says so then, and that the row asks
