@@ -8,7 +8,8 @@ Press a ring's letter, on the floor or the keyboard, to call it. Point at a lett
 whole call, and see where it would leave everyone. A notebook keeps your tries, and Redo and Best
 try go back to them. Undo is free, Hint gives the next call or says how far to go back, and Show me
 plays the recorded solution. There are 24 dances on six floors, and 999 encores that are made up
-from their number. Each has its own address, such as `?dance=7` or `?encore=300`.
+from their number. Each has its own address, such as `?dance=7` or `?encore=300`. For a harder game,
+turn on Brisk tunes in the Program.
 
 It's a page of HTML and SVG, written in Stet. Stet's pages are experimental, and this one has only
 been tried in Chromium. It needs Node 22.15 or later to run or test.
@@ -17,6 +18,14 @@ been tried in Chromium. It needs Node 22.15 or later to run or test.
     stet test --scripts    # runs the tests, and the scripts that read screenshots
     stet prove             # proves the claims
     stet release           # writes the site to site/dist
+
+## A question for the owner
+
+**What should a brisk tune be in dances 16 and 24?** Dropping a third would leave dance 16 with 7
+calls, though it takes 8, and dance 24 with 6, though it takes 7. Nobody could win them, and SPEC.md
+says that each start has a recorded solution that fits the tune. So the fiddler never drops a call
+that the solution needs, and their brisk tunes have 8 and 7 calls. Every other dance and every
+encore drops the full third. For these two to do so, they'd need easier starts.
 
 ## Rules that the owner has settled
 
@@ -44,6 +53,19 @@ been tried in Chromium. It needs Node 22.15 or later to run or test.
   dancing that line again. It's disabled until a line ends with a couple side by side, and at the
   end of the best line.
 - **Markers, the notebook, Redo and Best try aren't help.**
+- **During Show me, the calls that it has made are "here"** for the row, Redo and Best try. So Best
+  try is disabled while those calls are the best line.
+- **A click or a tap on Redo doesn't take the focus,** as one on a letter doesn't. So it goes by the
+  preview that a focused letter was showing.
+- **"Brisk tunes", at the top of the Program, drops a third of each tune's calls,** rounded down,
+  but see the question above. The card then says "The brisk tune". The calls left, the end of the
+  tune, Hint and dead ends all go by it. The start and the stars are as usual, and a dance has one
+  saved result for both tunes.
+- **The address carries that choice,** as in `?dance=8&tune=brisk`. With no `tune`, or any other
+  value, the tune is the usual one. Next dance, Encore! and the Program's dances and encores keep
+  the choice.
+- **Turning the switch on or off is leaving the dance and coming back.** It starts afresh, with an
+  empty notebook and no help counted. The Program stays open, and saved stars don't change.
 - **A disabled button's key does nothing.**
 - **The floor, "From here" and all six buttons are in view together,** at 1280 by 800 and at 390 by
   800. No hat covers an arrowhead.
@@ -70,11 +92,8 @@ been tried in Chromium. It needs Node 22.15 or later to run or test.
   partners.
 - The letter that was last pointed at or focused is previewed, of those that still are. During Show
   me, the call that's coming is previewed instead.
-- During Show me, the calls that it has made are "here" for the row, Redo and Best try. So Best try
-  is disabled while those calls are the best line.
-- A click or a tap on Redo doesn't take the focus, as one on a letter doesn't. So it goes by the
-  preview that a focused letter was showing.
-- A tune has two more calls than the shortest solution. A win on its last call counts.
+- The usual tune has two more calls than the shortest solution. A win on a tune's last call counts.
+- Back undoes a turn of the switch, as it does a change of dance. Only the address keeps the choice.
 - A win earns three stars in the fewest calls, two in more, and one after Hint or Show me. Watching
   earns nothing.
 - The browser keeps the best stars for the 24 dances, and whether the music is off.
