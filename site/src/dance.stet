@@ -61,7 +61,7 @@ pub type Dance {
   claim @solution.size <= @bars and can_be_called(@floor, @solution)
   claim are_all_reunited(@floor, after_calls(@floor, @start, @solution))
 
-// This is the only way to make a dance, and it plays the solution through first.
+// This is the only way to make a new dance, and it plays the solution through first.
 pub fn Dance.checked(floor: Floor, start: [Dancer], bars: Size, solution: [Size]) -> Dance? {
   claim (result is not none)
     == (start.size == floor.place_count
@@ -83,6 +83,25 @@ pub fn Dance.checked(floor: Floor, start: [Dancer], bars: Size, solution: [Size]
   if are_all_reunited(floor, start) { return none }
   if not are_all_reunited(floor, after_calls(floor, start, solution)) { return none }
   Dance { floor, start, bars, solution }
+}
+
+pub type Tempo = usual | brisk
+
+// A brisk tune drops a third of the calls, but never one that the recorded solution needs.
+pub fn Dance.at(self, tempo: Tempo) -> Dance {
+  spec two_thirds = @bars - @bars / 3
+  claim tempo != :usual or identical(result, self)
+  claim tempo != :brisk
+    or result.bars == if @solution.size <= two_thirds { two_thirds } else { @solution.size }
+
+  // It's the same puzzle, it can still be won, and it's never made easier.
+  claim result.floor == @floor and result.start == @start and result.solution == @solution
+  claim @solution.size <= result.bars <= @bars
+
+  match tempo {
+    :usual => self
+    :brisk => Dance { ..self, bars: max(@bars - @bars / 3, @par()) }
+  }
 }
 
 pub fn Dance.solution(self) -> List<Size> {

@@ -7,6 +7,7 @@ test "every encore can be made, with its couples apart and no short cut" {
     dance = listing.dance
     expect (dance.couples().size, dance.solution.size) == recipe(listing.venue)
     expect dance.bars == dance.solution.size + 2 and dance.floor == listing.venue.plan().floor
+    expect dance.at(:brisk).bars == dance.bars - dance.bars / 3
     expect listing.billing == :encore(number)
     expect not dance.couples().any(couple => Game(dance).is_together(couple))
     expect shortest_way(dance.floor, dance.start, dance.bars)?.size == dance.solution.size

@@ -4,7 +4,7 @@ import ./dance { Dance }
 import ./guests { Dancer }
 import ./venues { Venue }
 
-// Each tune has this many bars more than the shortest solution needs.
+// Each usual tune has this many bars more than the shortest solution needs.
 pub const spare_bars = 2
 
 // Stars are saved by a recorded dance's `id`, so the program can be put in another order.

@@ -7,6 +7,17 @@ test "every recorded solution wins when it's played, with two bars to spare" {
   expect game.outcome() == :reunited and game.calls_left() == 2
 }
 
+test "a brisk tune drops a third of the calls, except that dances 16 and 24 keep all they need" {
+  expect listings.map(listing => listing.dance.at(:brisk).bars)
+    == [3, 3, 4, 5, 4, 4, 4, 5, 3, 4, 4, 5, 4, 5, 6, 8, 4, 4, 5, 6, 4, 4, 5, 7]
+}
+
+test "every recorded solution wins to the brisk tune" {
+  var game = Game(listings[each(0..24)].dance.at(:brisk))
+  for ring in copy game.dance.solution { expect game.call(ring) is not none }
+  expect game.outcome() == :reunited
+}
+
 test "no dance can be won in fewer calls than its recorded solution" {
   dance = listings[each(0..24)].dance
   expect shortest_way(dance.floor, dance.start, dance.solution.size - 1) is none
