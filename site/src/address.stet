@@ -1,7 +1,9 @@
-// The page's address says which dance is on, as `?dance=7` or `?encore=300`.
+// The page's address says which dance is on, as `?dance=7` or `?encore=300`, and adds `&tune=brisk`
+// for a brisk tune.
 import router
+import ./dance { Tempo }
 import ./encores { another_number, encore, encore_count }
-import ./program { Listing }
+import ./program { Billing, Listing }
 import ./scorebook
 
 fn number_given(name: Str) -> Int? { router.query(name)?.to_int() }
@@ -16,7 +18,10 @@ pub fn listing() -> Listing {
   scorebook.first_unfinished()
 }
 
+pub fn tempo() -> Tempo { if router.query("tune") == "brisk" { :brisk } else { :usual } }
+
 // Picks any encore but the one with this number, since going to the same address would do nothing.
 pub fn go_to_encore(other_than: Int) {
-  router.push("?encore={another_number(other_than, Random.below(encore_count - 1))}")
+  number = another_number(other_than, Random.below(encore_count - 1))
+  router.push(Billing.encore(number).address(tempo()))
 }

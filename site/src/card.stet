@@ -87,7 +87,7 @@ view Victory() {
   <h3>"Reunited!" <Rating stars={evening.stars}/></h3>
   <p>{words.describe_win(evening.game, evening.was_helped)}</p>
   if evening.listing.next() is some(next) {
-    <a class="button primary" href={next.address()} autofocus>
+    <a class="button primary" href={next.billing.address(evening.tempo)} autofocus>
       "Next dance"<Icon name={icons.arrow_right}/>
     </a>
   } else {

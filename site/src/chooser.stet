@@ -46,7 +46,7 @@ view Entry(listing: Listing, on.choose) {
   is_current = listing.billing == evening.listing.billing
 
   <a
-    href={listing.address()}
+    href={listing.billing.address(evening.tempo)}
     aria-current={if is_current { "page" }}
     autofocus={is_current}
     on.click={on.choose()}

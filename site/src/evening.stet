@@ -11,7 +11,8 @@ import ./tune
 import ./visit { Visit }
 
 pub var listing = address.listing()
-var visit = Visit(@listing.dance)
+pub var tempo = address.tempo()
+var visit = Visit(@listing.dance.at(@tempo))
 pub var movement = Motion {}
 
 // A `press` aims at a ring that was drawn as pulled. A pen counts as a `finger`.
@@ -72,14 +73,15 @@ task follow_address {
   restart on router.url
 
   @listing = address.listing()
-  @visit = Visit(@listing.dance)
+  @tempo = address.tempo()
+  @visit = Visit(@listing.dance.at(@tempo))
 
   // A button that goes doesn't hear that it's been left, and one that stays isn't entered again.
   ring_count = @listing.dance.floor.rings.size
   @aims.retain(aim => aim.ring < ring_count)
 
   start_over()
-  router.replace(@listing.address())
+  router.replace(@listing.billing.address(@tempo))
 }
 
 task animate {

@@ -14,6 +14,18 @@ pub fn dance_through(tab: BrowserTab, calls: Str) {
   }
 }
 
+// Presses keys such as "abz", and waits for the dancers after each.
+pub fn press_keys(tab: BrowserTab, keys: Str) {
+  for key in keys.chars {
+    tab.press("{key}")
+    wait(1300ms)
+  }
+}
+
+pub fn row(tab: BrowserTab) -> Text { tab.texts(css(".from-here li")).join(", ") }
+
+pub fn tune(tab: BrowserTab) -> Text { tab.texts(css(".tune .called")).join("") }
+
 // The numbers in an attribute such as "translate(3 4) rotate(90)".
 pub fn numbers_in(text: Str) -> List<F64> {
   text.replace("(", " ").replace(")", " ").words().list().filter_map(word => word.to_float())

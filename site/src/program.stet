@@ -1,6 +1,6 @@
 // The evening's dances, in order. They're made when the page is built, so a recorded solution that
 // didn't work, or didn't fit its tune, would stop the build.
-import ./dance { Dance }
+import ./dance { Dance, Tempo }
 import ./guests { Dancer }
 import ./venues { Venue }
 
@@ -10,7 +10,7 @@ pub const spare_bars = 2
 // Stars are saved by a recorded dance's `id`, so the program can be put in another order.
 pub type Billing = recorded(number: Int, id: Text) | encore(number: Int)
 
-// A dance as it's announced.
+// A dance as it's announced, with its usual tune.
 pub data Listing { billing: Billing, title: Text, venue: Venue, dance: Dance }
 
 pub fn Listing.number(self) -> Int {
@@ -19,8 +19,13 @@ pub fn Listing.number(self) -> Int {
   }
 }
 
-pub fn Listing.address(self) -> Href {
-  if @billing is :encore(number) { "?encore={number}" } else { "?dance={@number()}" }
+pub fn Billing.address(self, tempo: Tempo) -> Href {
+  match (self, tempo) {
+    (:recorded(number, _), :usual) => "?dance={number}"
+    (:recorded(number, _), :brisk) => "?dance={number}&tune=brisk"
+    (:encore(number), :usual) => "?encore={number}"
+    (:encore(number), :brisk) => "?encore={number}&tune=brisk"
+  }
 }
 
 // The recorded dance that follows this one.

@@ -6,9 +6,10 @@ import ./venues { ring_name }
 
 pub view Stave() {
   game = evening.game
+  title = if evening.tempo == :brisk { "The brisk tune" } else { "The tune" }
 
   <div class="tune">
-    <h3>"The tune" <b>"{game.calls_left().with_noun("call", "calls")} left"</b></h3>
+    <h3>{title} <b>"{game.calls_left().with_noun("call", "calls")} left"</b></h3>
     <ol>
       for at, bar in evening.melody key at {
         <li class.played={at < game.calls.size}>

@@ -1,21 +1,9 @@
 // The notebook as the player meets it.
 import test_tabs { BrowserTab, css, open_blank_tab, open_tab, wait }
-import ./onlooker { Silence, standing }
+import ./onlooker { Silence, press_keys, row, standing, tune }
 import ./speaker { Speaker }
 
 with test_tabs, Speaker = Silence {}
-
-// Presses keys such as "abz", and waits for the dancers after each.
-fn press_keys(tab: BrowserTab, keys: Str) {
-  for key in keys.chars {
-    tab.press("{key}")
-    wait(1300ms)
-  }
-}
-
-fn row(tab: BrowserTab) -> Text { tab.texts(css(".from-here li")).join(", ") }
-
-fn tune(tab: BrowserTab) -> Text { tab.texts(css(".tune .called")).join("") }
 
 test "a call is a dead end once every way on from it has been danced" {
   tab = open_tab("/?dance=1")

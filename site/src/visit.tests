@@ -29,6 +29,7 @@ type Steps = List<Step> where it.size <= 14
 
 data Model {
   listing: Listing,
+  is_brisk: Bool,
   notebook: Jottings,
   calls: List<Int> = [],
   // While a hint is on show, how many calls it says to undo.
@@ -38,14 +39,19 @@ data Model {
   best: Int = 0,
 }
 
-fn Model.new(listing: Listing) -> Model {
-  (ring_count, bars) = (listing.dance.floor.rings.size, listing.dance.solution.size + 2)
-  Model { listing, notebook: Jottings { ring_count, bars } }
+fn Model.new(listing: Listing, is_brisk: Bool) -> Model {
+  (ring_count, bars) = (listing.dance.floor.rings.size, tune_length(listing, is_brisk))
+  Model { listing, is_brisk, notebook: Jottings { ring_count, bars } }
+}
+
+fn tune_length(listing: Listing, is_brisk: Bool) -> Int {
+  usual = listing.dance.solution.size + 2
+  if is_brisk { usual - min(usual / 3, 2) } else { usual }
 }
 
 fn Model.rings(self) -> List<List<Size>> { @listing.dance.floor.rings.map(ring => ring.places) }
 fn Model.solution(self) -> List<Int> { @listing.dance.solution.map(ring => Int(ring)) }
-fn Model.bars(self) -> Int { @solution().size + 2 }
+fn Model.bars(self) -> Int { tune_length(@listing, @is_brisk) }
 
 fn Model.names_after(self, calls: [Int]) -> List<Text> {
   rings = @rings()
@@ -164,7 +170,7 @@ fn Model.play(edit self, tab: BrowserTab, step: Step) {
     }
     :reload => {
       tab.reload()
-      self = Model { ..Model(@listing), best: @best }
+      self = Model { ..Model(@listing, @is_brisk), best: @best }
     }
   }
 }
@@ -172,6 +178,9 @@ fn Model.play(edit self, tab: BrowserTab, step: Step) {
 // What has to be right at once, even while the dancers are moving.
 fn Model.check_card(self, tab: BrowserTab) {
   expect tab.texts(css(".tune .called")) == @calls.map(ring => letters[ring])
+  expect tab.count(css(".tune li")) == @bars()
+  expect tab.is_visible("{(@bars() - @calls.size).with_noun("call", "calls")} left")
+  expect tab.has_text(css(".tune h3"), "The brisk tune") == @is_brisk
   expect tab.is_visible("The recorded solution") == @is_watching
   expect tab.is_visible("The fiddler whispers") == (@hint is not none)
 
@@ -226,9 +235,9 @@ fn Model.check_picture(self, tab: BrowserTab) {
   tab.click("Close")
 }
 
-fn play_through(number: Int, steps: [Step]) {
-  var model = Model(listings[number - 1])
-  tab = open_tab("/?dance={number}")
+fn play_through(number: Int, steps: [Step], is_brisk: Bool = false) {
+  var model = Model(listings[number - 1], is_brisk)
+  tab = open_tab(if is_brisk { "/?dance={number}&tune=brisk" } else { "/?dance={number}" })
   tab.set_frame_rate(4)
   for step in steps + [:pause] {
     model.play(tab, step)
@@ -247,6 +256,11 @@ test "the page agrees with a plain model, whatever the player does" (
 ) {
   set_time_limit(120s)
   play_through(number, steps)
+}
+
+test "it does to a brisk tune" (number: SmallDance, steps: Steps) {
+  set_time_limit(120s)
+  play_through(number, steps, is_brisk: true)
 }
 
 test "it does for each thing that can come between some help and a win" {
