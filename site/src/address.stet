@@ -18,7 +18,12 @@ pub fn listing() -> Listing {
   scorebook.first_unfinished()
 }
 
-pub fn tempo() -> Tempo { if router.query("tune") == "brisk" { :brisk } else { :usual } }
+pub fn tempo() -> Tempo {
+  if router.query("tune") == "brisk" { :brisk } else { :usual }
+}
+
+// Unlike a push, a step leaves the focus and the scroll where they are.
+pub fn change_tempo(billing: Billing, to: Tempo) { router.step(billing.address(to)) }
 
 // Picks any encore but the one with this number, since going to the same address would do nothing.
 pub fn go_to_encore(other_than: Int) {

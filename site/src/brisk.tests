@@ -85,6 +85,8 @@ test "a brisk encore has the same title and start, and is still brisk after a re
 test "any other tune in the address is the usual one" {
   tab = open_tab("/?dance=8&tune={each("fast", "", "Brisk", "usual")}")
   expect heading(tab) == "The tune: 7 calls left" and tab.address() == "/?dance=8"
+  tab.click("Program")
+  expect not tab.is_checked("Brisk tunes")
 }
 
 test "an address that names no dance keeps its tune" {
@@ -92,13 +94,118 @@ test "an address that names no dance keeps its tune" {
   expect heading(tab) == "The brisk tune: 3 calls left" and tab.address() == "/?dance=1&tune=brisk"
 }
 
+fn is_at_brisk_encore(tab: BrowserTab) -> Bool {
+  tab.address().starts_with("/?encore=")
+    and tab.address().ends_with("&tune=brisk")
+    and heading(tab).starts_with("The brisk tune")
+}
+
 test "the Program's dances and encores, and Encore!, keep the tune brisk" {
-  tab = open_tab("/?dance=1&tune=brisk")
+  tab = open_tab("/?encore=247&tune=brisk")
+  tab.click("Program")
+  tab.click("Play an encore")
+  expect is_at_brisk_encore(tab) and tab.address() != "/?encore=247&tune=brisk"
   tab.click("Program")
   tab.click(css("dialog a", showing: "Two Left Feet"))
   expect tab.address() == "/?dance=24&tune=brisk"
   press_keys(tab, "dcbadbc")
-  for label in each(["Encore!"][..], ["Program", "Play an encore"][..]) { tab.click(label) }
-  expect tab.address().starts_with("/?encore=") and tab.address().ends_with("&tune=brisk")
-  expect heading(tab).starts_with("The brisk tune")
+  tab.click("Encore!")
+  expect is_at_brisk_encore(tab)
+}
+
+fn turn_switch(tab: BrowserTab) {
+  for label in ["Program", "Brisk tunes", "Close"] { tab.click(label) }
+}
+
+test "a brisk win leads to a brisk dance, and its stars stay when the switch is turned off" {
+  tab = open_tab("/?dance=8&tune=brisk")
+  expect heading(tab) == "The brisk tune: 5 calls left"
+  press_keys(tab, "cccab")
+  expect stars(tab) == 3 and heading(tab) == "The brisk tune: 0 calls left"
+  tab.click("Next dance")
+  expect tab.address() == "/?dance=9&tune=brisk" and heading(tab) == "The brisk tune: 3 calls left"
+  tab.click("Program")
+  expect tab.is_checked("Brisk tunes")
+  tab.click("Brisk tunes")
+  expect not tab.is_checked("Brisk tunes") and tab.is_visible("3 of 72 stars")
+  expect tab.address() == "/?dance=9" and heading(tab) == "The tune: 4 calls left"
+}
+
+test "the switch leaves the Program open, and starts afresh with no notebook or help" {
+  tab = open_tab("/?dance=12")
+  start = standing(tab, :kitchen)
+  press_keys(tab, "abh")
+  expect tab.is_visible("The fiddler whispers")
+  tab.click("Program")
+  tab.click("Brisk tunes")
+  expect tab.is_visible("The program") and tab.address() == "/?dance=12&tune=brisk"
+  tab.click("Close")
+  expect standing(tab, :kitchen) == start and heading(tab) == "The brisk tune: 5 calls left"
+  expect row(tab) == "A untried, B untried, C untried, D untried"
+  expect not tab.is_visible("The fiddler whispers")
+  press_keys(tab, "dcdda")
+  expect stars(tab) == 3
+}
+
+test "the switch stops Show me, in a dance or an encore" {
+  (path, left) = each(("/?dance=16", 8), ("/?encore=247", 4))
+  tab = open_tab(path)
+  tab.click("Show me")
+  wait(1300ms)
+  expect tab.is_visible("The recorded solution") and tune(tab) != ""
+  turn_switch(tab)
+  wait(5s)
+  expect tab.address() == "{path}&tune=brisk" and not tab.is_visible("The recorded solution")
+  expect heading(tab) == "The brisk tune: {left} calls left"
+}
+
+test "a dance has one saved result for both tunes, which the switch never changes" {
+  tab = open_tab(each("/?dance=3", "/?dance=3&tune=brisk"))
+  for (keys, best) in [("abab", 2), ("abb", 3), ("abab", 3)] {
+    press_keys(tab, keys)
+    expect tab.is_visible("Reunited!")
+    saved = tab.stored(:local, "two-left-feet.progress")
+    expect saved == "\{\"best\":\{\"mind_your_toes\":{best}}}"
+    turn_switch(tab)
+    expect tab.stored(:local, "two-left-feet.progress") == saved
+  }
+}
+
+test "choosing the same brisk dance again keeps it as it is, and Back undoes the switch" {
+  tab = open_tab("/?dance=1")
+  turn_switch(tab)
+  press_keys(tab, "b")
+  tab.click("Program")
+  tab.click(css("dialog a", showing: "First Steps"))
+  expect heading(tab) == "The brisk tune: 2 calls left"
+  tab.click("Program")
+  tab.back()
+  expect heading(tab) == "The tune: 4 calls left" and not tab.is_checked("Brisk tunes")
+}
+
+test "on a phone the switch is in view as the Program opens, and keeps the focus when it's turned" {
+  set_time_limit(120s)
+  path = each("/?encore=247", "/?dance=1", "/?dance=24")
+  tab = open_tab("{path}&tune=brisk")
+  tab.resize(390, 800)
+  tab.click("Program")
+  (box, sheet) = (tab.bounding_box("Brisk tunes"), tab.bounding_box(css("dialog")))
+  expect 0.0 <= sheet.y <= box.y and box.y + box.height <= 200.0
+  expect tab.is_checked("Brisk tunes")
+
+  tab.press_in("Brisk tunes", "space")
+  expect tab.address() == path and tab.is_focused("Brisk tunes")
+  expect tab.bounding_box("Brisk tunes") == box
+  tab.press("space")
+  expect tab.address() == "{path}&tune=brisk"
+  tab.press("a")
+  tab.press("escape")
+  tab.press("b")
+  expect tune(tab) == "B"
+}
+
+test "the help explains the switch" {
+  tab = open_tab("/")
+  tab.click("How to play")
+  expect tab.has_text(css("dialog"), "“Brisk tunes” in the Program")
 }

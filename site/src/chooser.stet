@@ -17,6 +17,7 @@ pub view Chooser(on.close) {
         <Icon name={icons.x}/>
       </button>
     </header>
+    <BriskSwitch/>
     <div class="venues">
       for venue in Venue.all {
         <div>
@@ -40,6 +41,24 @@ pub view Chooser(on.close) {
       </button>
     </footer>
   </dialog.Dialog>
+}
+
+// This only changes the address, which starts the dance afresh as any new address does.
+view BriskSwitch() {
+  <div class="brisk">
+    <label>
+      <input
+        type="checkbox"
+        role="switch"
+        checked={evening.tempo == :brisk}
+        on.change={address.change_tempo(
+          evening.listing.billing,
+          if checked { :brisk } else { :usual },
+        )}
+      />
+      "Brisk tunes"
+    </label>
+  </div>
 }
 
 view Entry(listing: Listing, on.choose) {

@@ -54,6 +54,9 @@ pub view Help(on.close) {
       <li>
         "A win earns three stars in the fewest calls, two in more, and one with help. Undoing is free."
       </li>
+      <li>
+        "For a harder game, turn on “Brisk tunes” in the Program: the fiddler drops a third of the calls, but always leaves enough to win. Switching starts the dance afresh, and stars are earned as usual."
+      </li>
     </ul>
     <Previews/>
     <Notes/>
