@@ -1,5 +1,6 @@
 // The stars that the player has earned.
 import json { Json }
+import ./dance { Tempo }
 import ./game { Game }
 
 pub type Stars = Int where 0 <= it <= 3
@@ -12,6 +13,12 @@ pub fn stars_for(game: Game, was_helped: Bool) -> Stars {
   if game.outcome() != :reunited { return 0 }
   if was_helped { return 1 }
   if game.calls.size <= game.dance.par() { 3 } else { 2 }
+}
+
+// The same calls earn the same stars to either tune, so one saved result does for both.
+pub proof fn stars_ignore_tempo(usual: Game, other: Game, tempo: Tempo, was_helped: Bool) {
+  require identical(other.dance, usual.dance.at(tempo)) and other.calls == usual.calls
+  claim stars_for(other, was_helped) == stars_for(usual, was_helped)
 }
 
 // The best result for each dance, by its id.
