@@ -94,6 +94,8 @@ encore drops the full third. For these two to do so, they'd need easier starts.
   me, the call that's coming is previewed instead.
 - The usual tune has two more calls than the shortest solution. A win on a tune's last call counts.
 - Back undoes a turn of the switch, as it does a change of dance. Only the address keeps the choice.
+- The switch stays at the top of the Program when that scrolls, as it does to a late dance on a
+  phone.
 - A win earns three stars in the fewest calls, two in more, and one after Hint or Show me. Watching
   earns nothing.
 - The browser keeps the best stars for the 24 dances, and whether the music is off.
@@ -135,9 +137,15 @@ before anything is drawn or saved.
 - **An undo takes back just the last call,** reports what that call had done, and always lets play
   go on.
 - **No dance can exist without a recorded solution that fits its tune** and reunites every couple.
-  That's because the solution is checked each time that a dance is made. Show me makes those calls
-  and no others. That the 24 dances and all 999 encores pass the check, and that their solutions are
-  the shortest, is tested.
+  That's because the solution is checked each time that a new dance is made, and a brisk tune keeps
+  room for it. Show me makes those calls and no others. That the 24 dances and all 999 encores pass
+  the check, and that their solutions are the shortest, is tested.
+- **The usual tune leaves a dance just as it was made, and a brisk one changes only its length.** It
+  drops a third of the calls, rounded down, or else as many as the recorded solution can spare. The
+  same calls earn the same stars to either. That the page picks the tune which the address and the
+  switch ask for is only tested.
+- **No game has more calls than its tune,** brisk or usual. That the card draws and counts that same
+  tune is only tested.
 - **A dance is won exactly when every couple is side by side.** A press makes its call exactly when
   its ring exists and isn't pulled in the preview, the dance isn't yet won and the tune has a bar
   left.
@@ -157,8 +165,8 @@ before anything is drawn or saved.
 - **Only a win earns stars:** one after help, and otherwise three in no more calls than the recorded
   solution, or two in more. Watching earns none.
 - **A result raises its own dance's stars to the better of the two, and changes no other's.**
-  The compiler checks that only a call by a key, a ring's button or Redo awards any. Passing it the
-  right dance and stars, and saving them, are only tested.
+  The compiler checks that only a call by a key, a ring's button or Redo awards any, so the switch
+  can't. Passing it the right dance and stars, and saving them, are only tested.
 - **From the entries of a damaged save, each dance gets its best sound one,** or else no stars.
   Reading the entries from the text, and telling which are sound, are only tested.
 
@@ -195,7 +203,10 @@ ten calls.
 - That partners share a color and an emblem that nobody else has. site/test/partners.mjs reads the
   colors from screenshots. For each of the three kinds of vision, it works out how far each couple
   is from the others, the gray guests and all six floors, and its emblem's contrast.
-- The page as a whole, which is played at random beside a plain model of the rules above.
+- The page as a whole, which is played at random beside a plain model of the rules above, to both
+  tunes.
+- That the switch starts the dance afresh, leaves the saved text as it was and is in view on a
+  phone, and that each way to another dance keeps the choice.
 - The floors. Each ring is clockwise on the screen, and dancers who look side by side are.
 - The animation, including calls that come faster than the dancers, and changing dance in mid-step.
 - Saved stars, for each of the 24 dances, and the names that they're saved by.
