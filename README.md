@@ -102,77 +102,77 @@ encore drops the full third. For these two to do so, they'd need easier starts.
 
 ## What's proved
 
-These hold for every floor and every arrangement. The proofs are about the game's values, and stop
-before anything is drawn or saved.
+These rules hold for every floor and every arrangement. The proofs cover what the game works out.
+**What joins that to the page is only tested:** which dance, tune, ring and preview the page hands
+to the rules, how it draws and words their answers, and how it saves and loads stars.
+
+Calls and arrows:
 
 - **Every call leaves exactly one dancer in each place,** and so does every undo. Nobody is lost or
   doubled.
 - **Barnaby's place before the call decides it.** Without him, the called ring steps one place
   clockwise. With him, it steps one place anticlockwise, and then the next ring does. Nobody else
   moves.
-- **The decision that's given out beforehand is the one that's carried out:** which rings turn, which
-  way and in what order. The direction that's worked out for each of those rings' arrows agrees with
-  it. Which call the page previews, and drawing the arrows, are only tested.
-- **A ring that the player calls never steps against the direction that was worked out for its
-  arrows,** whatever is previewed. That a press is given the preview that's on the screen is only
-  tested.
-- **A press of the ring that the preview pulls moves nobody and uses none of the tune,** and it ends
-  any watching. That it then moves the preview is only tested.
-- **A call leaves everyone where its markers were worked out to be,** with as many couples side by
-  side as it foretold. There's a marker for each partner or Barnaby who changes place, and for
-  nobody else. Drawing them, for the call that's previewed, is only tested.
-- **The notebook starts empty, and only the player's call adds to it:** that call's whole line, and
-  its beginnings. A previewing press, Undo, Start over, Hint and Show me leave it as it was.
-- **An entry tells only of lines in the notebook.** It's "untried" exactly when there are none, and
-  otherwise its number is the shortest win's calls or the most couples. It's only "dead end" if
-  every way on has been danced and none wins. That it always says so then, and that the row asks
-  about the right calls, are only tested.
-- **Redo's ring continues a line in the notebook,** and writing a line makes it the latest way on
-  from each of its beginnings. That Redo hands that ring to the same press as a key does is only
-  tested.
-- **Best try goes to a line in the notebook that a player could dance,** and no line there has more
-  couples side by side, or as many in fewer calls. It ends a hint and any watching, and its stars
-  follow the same rule as any win's. That a tie goes to the first danced, and that it counts as
-  dancing the line again, are only tested.
-- **An undo takes back just the last call,** reports what that call had done, and always lets play
-  go on.
-- **No dance can exist without a recorded solution that fits its tune** and reunites every couple.
-  That's because the solution is checked each time that a new dance is made, and a brisk tune keeps
-  room for it. Show me makes those calls and no others. That the 24 dances and all 999 encores pass
-  the check, and that their solutions are the shortest, is tested.
-- **The usual tune leaves a dance just as it was made, and a brisk one changes only its length.** It
-  drops a third of the calls, rounded down, or else as many as the recorded solution can spare. The
-  same calls earn the same stars to either. That the page picks the tune which the address and the
-  switch ask for is only tested.
-- **No game has more calls than its tune,** brisk or usual. That the card draws and counts that same
-  tune is only tested.
-- **A dance is won exactly when every couple is side by side.** A press makes its call exactly when
-  its ring exists and isn't pulled in the preview, the dance isn't yet won and the tune has a bar
-  left.
-- **A hint is right for as long as it's kept,** whatever the player does next. Its plan wins within
-  the tune, and only takes back calls after which no win was possible. The plan has the fewest calls
-  from there, or from the very start it's the recorded solution. Its wording is only tested.
-- **Help is never forgotten during a visit to a dance,** and only Hint and Show me count as help.
-  The compiler checks that `Visit.new` is only called where the page loads or follows its address.
-  That no handler swaps the visit for another in some other way is only tested. So is that the
-  address doesn't change by itself, or when the same dance is chosen again.
-- **A view can only get the recorded solution during Show me, or the solver's answer from Hint.** A
-  visit gives out neither without counting it as help, and the compiler refuses a view that asks
-  for itself, by app.stet's claims and package.stet's limits. A view may know the solution's length.
-  None of that stops an answer that's typed into a view, a second solver, or a new function in
-  dance.stet that gives out its private field. A test reads the whole page for those, but only at
-  the end of dance 1's tune.
-- **Only a win earns stars:** one after help, and otherwise three in no more calls than the recorded
-  solution, or two in more. Watching earns none.
-- **A result raises its own dance's stars to the better of the two, and changes no other's.**
-  The compiler checks that only a call by a key, a ring's button or Redo awards any, so the switch
-  can't. Passing it the right dance and stars, and saving them, are only tested.
-- **From the entries of a damaged save, each dance gets its best sound one,** or else no stars.
-  Reading the entries from the text, and telling which are sound, are only tested.
+- **A call that's previewed does what the preview said.** The same rings turn, in the same order,
+  and each goes the way that its arrows pointed.
+- **A ring that the player calls never steps against its arrows,** whatever is previewed.
+- **A call leaves everyone where its markers said,** with as many couples side by side as it
+  foretold. There's a marker for each partner or Barnaby who changes place, and for nobody else.
+- **A press makes its call unless the dance is won, the tune is over or the ring is marked as
+  pulled.** Pressing a pulled ring moves nobody, uses none of the tune and stops Show me. That it
+  then previews that ring is only tested.
+- **Undo takes back just the last call,** and always lets play go on.
 
-The claims about a recorded solution, a kept hint, the notebook and play after an undo assume that
-replaying the calls returns. It's proved to end, but not to fit on the stack. The longest tune has
-ten calls.
+Dances and tunes:
+
+- **A dance is won exactly when every couple is side by side.**
+- **No game has more calls than its tune,** brisk or usual.
+- **Every dance has a recorded solution that wins within its tune,** because a dance is refused as
+  it's made if it hasn't. Show me makes those calls and no others. That none of the 24 dances or 999
+  encores is refused, and that their solutions are the shortest, is only tested.
+- **A brisk tune changes only the tune's length,** and the usual tune changes nothing. It drops a
+  third of the calls, rounded down, but never so many that the recorded solution wouldn't fit.
+
+The notebook:
+
+- **It starts empty, and only the player's calls add to it.** A call adds its whole line, and that
+  line's beginnings.
+- **"From here" tells only of lines in the notebook.** It says "untried" exactly when there are
+  none, and its number is the shortest win's calls, or else the most couples. It never says "dead
+  end" unless every way on has been danced and none wins. That it always says so then is only
+  tested.
+- **Redo follows a line in the notebook.** That this is the line that the player danced last is only
+  tested.
+- **Best try goes to the notebook's best line:** no other has more couples side by side, or as many
+  in fewer calls. It ends a hint and stops Show me. That a tie goes to the first danced, and that it
+  counts as dancing the line again, are only tested.
+
+Help:
+
+- **A hint is right for as long as it's kept.** Its plan wins within the tune, and only takes back
+  calls after which no win was possible. From there it takes the fewest calls, or from the very
+  start it's the recorded solution.
+- **Hint and Show me always count as help, and nothing else does.** Nothing that's done within a
+  dance makes it forgotten. That the page only begins a dance afresh when the player leaves it,
+  reloads or turns the switch is only tested.
+- **The page can only ask for the solution, or the solver's answer, by Hint or Show me.** The
+  compiler checks that. It can't stop new code from giving an answer away by other means, such as a
+  second solver. A test reads the whole page for a leak, but only at the end of dance 1's tune.
+
+Stars:
+
+- **Only a win earns stars:** one after help, and otherwise three in no more calls than the recorded
+  solution, or two in more. Watching Show me earns none. The same calls earn the same stars to
+  either tune.
+- **A result never lowers its dance's stars, and changes no other's.** The dance keeps the better of
+  the two. The compiler checks that only a press of a ring, by key, button or Redo, awards stars.
+  That nothing else changes what's saved, such as the switch, is only tested.
+- **Of the entries that are read from a damaged save, each dance gets its best sound one,** or else
+  no stars. Reading them, and telling which are sound, are only tested. A save that isn't valid JSON
+  gives no stars at all.
+
+The rules about the recorded solution, hints, the notebook and Undo assume that replaying a line
+doesn't overflow the stack. The longest line has ten calls.
 
 ## What's checked as it runs
 
