@@ -19,14 +19,6 @@ been tried in Chromium. It needs Node 22.15 or later to run or test.
     stet prove             # proves the claims
     stet release           # writes the site to site/dist
 
-## A question for the owner
-
-**What should a brisk tune be in dances 16 and 24?** Dropping a third would leave dance 16 with 7
-calls, though it takes 8, and dance 24 with 6, though it takes 7. Nobody could win them, and SPEC.md
-says that each start has a recorded solution that fits the tune. So the fiddler never drops a call
-that the solution needs, and their brisk tunes have 8 and 7 calls. Every other dance and every
-encore drops the full third. For these two to do so, they'd need easier starts.
-
 ## Rules that the owner has settled
 
 - **Pressing a ring that's drawn as pulled makes no call,** whether by key, click or tap. It stops
@@ -34,7 +26,10 @@ encore drops the full third. For these two to do so, they'd need easier starts.
   preview lasts until a call, Undo, Start over, Best try, Show me or a change of dance, or until the
   pointer or the focus next arrives at a letter. It outlasts Hint. Every other press calls at once.
 - **A finger or a pen previews a letter while it's on it,** and then leaves the preview as it found
-  it. So a tap goes by how its ring was drawn before the finger came.
+  it. So a tap goes by how its ring was drawn before the finger came. On a phone, holding a letter
+  previews it, lifting makes the call, and sliding off makes none. A pen that hovers previews as a
+  mouse does.
+- **A key goes by what's drawn when it's pressed,** so fast keys may differ from slow ones.
 - **A preview marks where they land.** Each partner or Barnaby whom the call would leave in another
   place, after any pull, gets a marker there, which hides no face, emblem or letter. Under the
   caption goes "Then 2 of 6 side by side." When a press only previews, a screen reader announces
@@ -57,15 +52,17 @@ encore drops the full third. For these two to do so, they'd need easier starts.
   try is disabled while those calls are the best line.
 - **A click or a tap on Redo doesn't take the focus,** as one on a letter doesn't. So it goes by the
   preview that a focused letter was showing.
-- **"Brisk tunes", at the top of the Program, drops a third of each tune's calls,** rounded down,
-  but see the question above. The card then says "The brisk tune". The calls left, the end of the
-  tune, Hint and dead ends all go by it. The start and the stars are as usual, and a dance has one
-  saved result for both tunes.
+- **"Brisk tunes", at the top of the Program, drops a third of each tune's calls,** rounded down.
+  The card then says "The brisk tune". The calls left, the end of the tune, Hint and dead ends all
+  go by it. The start and the stars are as usual, and a dance has one saved result for both tunes.
+- **A brisk tune never drops a call that the shortest solution needs.** So dances 16 and 24 keep
+  their starts, with 8 and 7 calls. Every other dance and every encore drops the full third.
 - **The address carries that choice,** as in `?dance=8&tune=brisk`. With no `tune`, or any other
   value, the tune is the usual one. Next dance, Encore! and the Program's dances and encores keep
   the choice.
 - **Turning the switch on or off is leaving the dance and coming back.** It starts afresh, with an
-  empty notebook and no help counted. The Program stays open, and saved stars don't change.
+  empty notebook and no help counted. The Program stays open, and saved stars don't change. Back
+  undoes the switch, which stays in view as the Program scrolls.
 - **A disabled button's key does nothing.**
 - **The floor, "From here" and all six buttons are in view together,** at 1280 by 800 and at 390 by
   800. No hat covers an arrowhead.
@@ -75,12 +72,18 @@ encore drops the full third. For these two to do so, they'd need easier starts.
   plain distance in CIELAB. That goes for full color vision, deuteranopia and protanopia, as
   Chromium emulates them.
 - **A damaged entry costs no other dance its stars.** Every saved entry that's a whole number from 0
-  to 3 is kept, and any other counts as no stars. Text that isn't a set of entries at all gives
-  none. Either way, the old text is copied to `two-left-feet.progress.unread` before it's replaced.
-  A saved `2.0` is a whole number, but `"2"` isn't. A dance that's saved twice gets the better of
-  its sound entries.
+  to 3 is kept, and any other counts as no stars. A save that isn't valid JSON, or isn't a set of
+  entries at all, gives none. Either way, the old text is kept aside in
+  `two-left-feet.progress.unread` before it's replaced. A saved `2.0` is a whole number, but `"2"`
+  isn't. A dance that's saved twice gets the better of its sound entries.
 - **Help is forgotten on leaving a dance,** which a reload does too.
 - **Neither a half-done dance nor an encore's stars are kept.**
+
+## Limits that the owner has accepted
+
+- Some encores are the same puzzle, and each address keeps its dance.
+- The notice of a failed save may cover a button until it's dismissed.
+- Forced colors, larger browser fonts, Shift with a letter and non-Latin keyboards aren't promised.
 
 ## Where the brief was silent
 
@@ -93,9 +96,7 @@ encore drops the full third. For these two to do so, they'd need easier starts.
 - The letter that was last pointed at or focused is previewed, of those that still are. During Show
   me, the call that's coming is previewed instead.
 - The usual tune has two more calls than the shortest solution. A win on a tune's last call counts.
-- Back undoes a turn of the switch, as it does a change of dance. Only the address keeps the choice.
-- The switch stays at the top of the Program when that scrolls, as it does to a late dance on a
-  phone.
+- Back undoes a change of dance. Only the address keeps the choice of tune.
 - A win earns three stars in the fewest calls, two in more, and one after Hint or Show me. Watching
   earns nothing.
 - The browser keeps the best stars for the 24 dances, and whether the music is off.
