@@ -1,5 +1,6 @@
 import test_tabs { BoundingBox, css, open_blank_tab, open_tab, wait }
 import ./onlooker { Silence, arrows, dance_through, spot_of, standing }
+import ./screens { is_inside }
 
 with test_tabs, Speaker = Silence {}
 
@@ -124,15 +125,6 @@ test "a window that's both narrow and short isn't cut off at the side" {
   tab = open_tab("/?dance=24")
   tab.resize(320, 454)
   expect not tab.overflows_horizontally(css("html"))
-}
-
-fn is_inside(inner: BoundingBox, outer: BoundingBox) -> Bool {
-  // Layout rounds to fractions of a pixel.
-  slack = 0.5
-  inner.x >= outer.x - slack
-    and inner.y >= outer.y - slack
-    and inner.x + inner.width <= outer.x + outer.width + slack
-    and inner.y + inner.height <= outer.y + outer.height + slack
 }
 
 test "nothing that's needed for play is cut off, in a window of any shape" {

@@ -1,17 +1,11 @@
 // What a press of a ring does, which depends on how that ring is drawn.
-import test_tabs { BrowserTab, becomes_true, css, open_blank_tab, open_tab, wait }
+import test_tabs { BrowserTab, becomes_true, css, open_tab, wait }
 import ./onlooker { Silence, arrows, standing, swirl }
+import ./screens { open_touch_screen }
 import ./speaker { Speaker }
 import ./venues { ring_name }
 
 with test_tabs, Speaker = Silence {}
-
-fn open_touch_screen(path: Str) -> BrowserTab {
-  tab = open_blank_tab()
-  tab.add_touch_screen()
-  tab.visit(path)
-  tab
-}
 
 fn caption(tab: BrowserTab) -> Text { tab.texts(css(".caption")).join("") }
 fn previewed(tab: BrowserTab) -> Text { tab.texts(css(".hub.part-called .letter")).join(" ") }
