@@ -1,7 +1,7 @@
 // Whether a hint can be read as soon as it's asked for.
-import test_tabs { css, wait }
+import test_tabs { BrowserTab, css }
 import ./onlooker { Silence, dance_through, marked }
-import ./screens { Screen, is_inside }
+import ./screens { Screen, is_inside, scroll_card }
 import ./speaker { Speaker }
 
 with test_tabs, Speaker = Silence {}
@@ -27,4 +27,62 @@ test "a hint and the floor are both in view while a letter has the focus" {
   tab.press("h")
   expect screen.shows(tab, "Call D. You’re 5 calls from home.")
   expect is_inside(tab.bounding_box(css(".floor")), screen.box())
+}
+
+// These are each layout's tightest windows, and those on each side of where it changes.
+const sizes: List<(Int, Int)> = [
+  (320, 256),
+  (320, 640),
+  (390, 800),
+  (567, 479),
+  (568, 256),
+  (568, 320),
+  (568, 480),
+  (860, 479),
+  (861, 480),
+  (1366, 650),
+]
+
+fn previewed(tab: BrowserTab) -> List<Text> {
+  tab.texts(css(".hub.part-called, .caption .stumbles, .forecast"))
+}
+
+// Asks for a hint, which has to come into view and leave the preview and the floor as they were.
+fn check_hint(tab: BrowserTab, screen: Screen, words: Str) {
+  (preview, floor) = (previewed(tab), tab.bounding_box(css(".floor")))
+  tab.press("h")
+  expect screen.shows(tab, words)
+  expect previewed(tab) == preview and tab.bounding_box(css(".floor")) == floor
+
+  // Where there's room for the whole stage, the hint hides nothing that's on it.
+  if not is_inside(tab.bounding_box(css(".stage")), screen.box()) { return }
+  kept_clear = tab.bounding_boxes(css(".floor, .caption .stumbles, .forecast, .controls"))
+  for hint in tab.bounding_boxes(css(".page span", showing: words)) {
+    expect not kept_clear.any(box => box.overlaps(hint))
+  }
+}
+
+test "a hint can be read at once in any window, however it's scrolled and whatever is previewed" {
+  set_time_limit(120s)
+  has_touch = each(false, true)
+  previewer = each("nothing", "focus", "press")
+  tab = Screen { width: 1280, height: 800, has_touch }.open("/?dance=24")
+  tab.set_reduced_motion(true)
+
+  // This leads to the longer kind of hint, and to the longest caption for both C and D.
+  for _ in 0..6 { tab.press("a") }
+  if previewer != "nothing" { tab.focus("Call C") }
+  for (width, height) in sizes {
+    tab.resize(width, height)
+    for down in [-2000.0, 2000.0] {
+      // Making the last call again puts the hint away.
+      for key in ["z", "a"] { tab.press(key) }
+      scroll_card(tab, down)
+      if previewer == "press" { tab.press("d") }
+      expect tab.has_text(css(".caption"), "Barnaby!") == (previewer != "nothing")
+      expect not tab.is_visible("The fiddler whispers")
+      screen = Screen { width, height, has_touch }
+      check_hint(tab, screen, "There’s no way home from here in time. Undo 5 calls.")
+    }
+  }
 }

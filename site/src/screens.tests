@@ -43,3 +43,6 @@ fn Screen.has_in_view(self, tab: BrowserTab, box: BoundingBox) -> Bool {
   is_inside(box, @box())
     and (not is_on_side_card or is_inside(box, tab.bounding_box(css(".dance-card"))))
 }
+
+// Turns the wheel over the card, which scrolls it, or on a narrow screen the whole page.
+pub fn scroll_card(tab: BrowserTab, down: F64) { tab.scroll_by(css(".tune"), 0.0, down) }
