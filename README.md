@@ -63,6 +63,8 @@ been tried in Chromium. It needs Node 22.15 or later to run or test.
 - **Turning the switch on or off is leaving the dance and coming back.** It starts afresh, with an
   empty notebook and no help counted. The Program stays open, and saved stars don't change. Back
   undoes the switch, which stays in view as the Program scrolls.
+- **A hint can be read at once,** whatever is previewed and however the page is scrolled. The
+  preview stays as it was.
 - **A disabled button's key does nothing.**
 - **The floor, "From here" and all six buttons are in view together,** at 1280 by 800 and at 390 by
   800. No hat covers an arrowhead.
@@ -95,6 +97,8 @@ been tried in Chromium. It needs Node 22.15 or later to run or test.
   partners.
 - The letter that was last pointed at or focused is previewed, of those that still are. During Show
   me, the call that's coming is previewed instead.
+- A hint is shown above the floor, as well as on the card. When that place is scrolled out of view,
+  the hint stays at the window's edge.
 - The usual tune has two more calls than the shortest solution. A win on a tune's last call counts.
 - Back undoes a change of dance. Only the address keeps the choice of tune.
 - A win earns three stars in the fewest calls, two in more, and one after Hint or Show me. Watching

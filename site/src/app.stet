@@ -14,7 +14,7 @@ import ./scenery { Scenery }
 import ./scorebook
 import ./solver
 import ./speaker { Speaker, WebAudio }
-import ./stage { Caption, Forecast, Stage }
+import ./stage { Caption, Forecast, Hint, Stage }
 import ./stave { Stave }
 import ./visit { Visit }
 
@@ -48,6 +48,7 @@ view Page() {
     <title>"{evening.listing.title} · Two Left Feet"</title>
     <Masthead/>
     <main>
+      <Hint/>
       <Scenery><Stage/><Caption/><Forecast/></Scenery>
       <div class="dance-card">
         <card.Heading/>

@@ -1,5 +1,5 @@
 // Whether a hint can be read as soon as it's asked for.
-import test_tabs { BrowserTab, css }
+import test_tabs { BoundingBox, BrowserTab, css }
 import ./onlooker { Silence, dance_through, marked }
 import ./screens { Screen, is_inside, scroll_card }
 import ./speaker { Speaker }
@@ -47,12 +47,19 @@ fn previewed(tab: BrowserTab) -> List<Text> {
   tab.texts(css(".hub.part-called, .caption .stumbles, .forecast"))
 }
 
+// The floor's place on the page, and not in the window, since a page that's scrolled to its end
+// moves whenever the card's message gets shorter.
+fn floor_on_page(tab: BrowserTab) -> BoundingBox {
+  floor = tab.bounding_box(css(".floor"))
+  BoundingBox { ..floor, y: floor.y - tab.bounding_box(css(".page")).y }
+}
+
 // Asks for a hint, which has to come into view and leave the preview and the floor as they were.
 fn check_hint(tab: BrowserTab, screen: Screen, words: Str) {
-  (preview, floor) = (previewed(tab), tab.bounding_box(css(".floor")))
+  (preview, floor) = (previewed(tab), floor_on_page(tab))
   tab.press("h")
   expect screen.shows(tab, words)
-  expect previewed(tab) == preview and tab.bounding_box(css(".floor")) == floor
+  expect previewed(tab) == preview and floor_on_page(tab) == floor
 
   // Where there's room for the whole stage, the hint hides nothing that's on it.
   if not is_inside(tab.bounding_box(css(".stage")), screen.box()) { return }

@@ -1,5 +1,6 @@
 .stage {
   position: relative;
+  grid-area: 1 / 1;
   display: grid;
   grid-template-rows: clamp(2.75rem, 14%, 8rem) minmax(0, 1fr) auto auto;
   grid-template-columns: minmax(0, 1fr);
@@ -54,7 +55,7 @@
   .stage { grid-template-rows: 2.75rem minmax(0, 1fr) auto auto; height: min(100vw + 5rem, 58dvh); min-height: 21rem; border-radius: 0 }
 }
 
-@media (max-height: 479px) {
+@media (min-width: 568px) and (max-height: 479px) {
   .stage { grid-template-rows: minmax(0, 1fr) auto auto }
   .backdrop { display: none }
 }

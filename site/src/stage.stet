@@ -35,14 +35,19 @@ pub view Stage() {
   </svg>
 }
 
-// On a phone the card's message may be off the screen, so this repeats what matters from it.
+// The card's message may be off the screen, so this repeats a hint where it can always be read.
+pub view Hint() {
+  advice = evening.advice else return
+
+  <p class="hint"><span>"Hint: {words.describe_advice(advice)}"</span></p>
+}
+
+// On a phone the card's message may be off the screen, so this repeats how the dance is going.
 pub view Caption() {
   <p class="caption">
     if evening.preview is some(ruling) {
       <span class.stumbles={ruling.pulled is not none}>{words.describe_ruling(ruling)}</span>
-    } else if evening.advice is some(advice) {
-      <span>"Hint: {words.describe_advice(advice)}"</span>
-    } else if evening.is_still and not evening.is_watching {
+    } else if evening.is_still and not evening.is_watching and evening.advice is none {
       <span>{words.prompt(evening.shown_outcome)}</span>
     }
   </p>
