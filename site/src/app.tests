@@ -1,6 +1,6 @@
 import test_tabs { BoundingBox, css, open_blank_tab, open_tab, wait }
 import ./onlooker { Silence, arrows, dance_through, spot_of, standing }
-import ./screens { is_inside }
+import ./screens { Screen, is_inside }
 
 with test_tabs, Speaker = Silence {}
 
@@ -118,6 +118,15 @@ test "the widest floor and the longest tune fit a small phone" {
   tab = open_tab(each("/?dance=16", "/?dance=20"))
   tab.resize(320, 640)
   expect not tab.overflows_horizontally(css("html"))
+}
+
+test "on a touch screen 320 wide, nothing is cut off at the right" {
+  set_time_limit(60s)
+  tab = Screen { width: 320, height: 640, has_touch: true }.open("/?dance=20")
+  expect not tab.overflows_horizontally(css("html"))
+  for part in ["8 calls left", "Music", "D untried", css(".controls button")] {
+    expect tab.bounding_boxes(part).all(box => 0.0 <= box.x and box.x + box.width <= 320.0)
+  }
 }
 
 test "a window that's both narrow and short isn't cut off at the side" {
