@@ -1,6 +1,6 @@
 import test_tabs { BoundingBox, css, open_blank_tab, open_tab, wait }
 import ./onlooker { Silence, arrows, dance_through, spot_of, standing }
-import ./screens { Screen, is_inside }
+import ./screens { Screen, is_inside, open_either_way }
 
 with test_tabs, Speaker = Silence {}
 
@@ -115,7 +115,7 @@ test "a tap makes its call, and leaves no preview behind" {
 
 test "the widest floor and the longest tune fit a small phone" {
   set_time_limit(60s)
-  tab = open_tab(each("/?dance=16", "/?dance=20"))
+  tab = open_either_way(each("/?dance=16", "/?dance=20"))
   tab.resize(320, 640)
   expect not tab.overflows_horizontally(css("html"))
 }
@@ -131,7 +131,7 @@ test "on a touch screen 320 wide, nothing is cut off at the right" {
 
 test "a window that's both narrow and short isn't cut off at the side" {
   set_time_limit(60s)
-  tab = open_tab("/?dance=24")
+  tab = open_either_way("/?dance=24")
   tab.resize(320, 454)
   expect not tab.overflows_horizontally(css("html"))
 }
@@ -140,7 +140,7 @@ test "nothing that's needed for play is cut off, in a window of any shape" {
   set_time_limit(120s)
 
   // These have the longest tune and the widest floor, and Barnaby's call has the longest caption.
-  tab = open_tab(each("/?dance=16", "/?dance=20"))
+  tab = open_either_way(each("/?dance=16", "/?dance=20"))
   tab.focus("Call B")
   expect tab.has_text(css(".caption"), "Barnaby!")
 
@@ -160,11 +160,23 @@ test "nothing that's needed for play is cut off, in a window of any shape" {
   }
 }
 
+test "neither dialog is cut off in the smallest windows" {
+  set_time_limit(120s)
+  tab = open_either_way("/?dance=24")
+  tab.click(each("Program", "How to play"))
+  wait(1s)
+  for (width, height) in [(320, 256), (320, 640), (568, 320)] {
+    tab.resize(width, height)
+    expect is_inside(tab.bounding_box(css("dialog")), Screen { width, height }.box())
+    expect not tab.overflows_horizontally(css("html, dialog"))
+  }
+}
+
 test "the floor, the row and all six buttons are in view together, and stay where they are" {
   set_time_limit(120s)
 
   // These have the longest title, the longest tune and the most couples.
-  tab = open_tab(each("/?dance=15", "/?dance=16", "/?dance=24"))
+  tab = open_either_way(each("/?dance=15", "/?dance=16", "/?dance=24"))
   tab.set_reduced_motion(true)
   (width, height) = each((1280, 800), (390, 800))
   tab.resize(width, height)
@@ -182,7 +194,7 @@ test "the floor, the row and all six buttons are in view together, and stay wher
 test "on a phone, a win scrolls to its button, but not so far as to lose the row" {
   set_time_limit(120s)
   (number, keys) = each((3, "abb"), (24, "dcbadbc"))
-  tab = open_tab("/?dance={number}")
+  tab = open_either_way("/?dance={number}")
   tab.set_reduced_motion(true)
   tab.resize(390, 800)
   window = BoundingBox { x: 0.0, y: 0.0, width: 390.0, height: 800.0 }

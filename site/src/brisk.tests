@@ -1,6 +1,7 @@
 // Brisk tunes as the player meets them.
 import test_tabs { BrowserTab, css, open_tab, wait }
 import ./onlooker { Silence, press_keys, row, standing, tune }
+import ./screens { open_either_way }
 import ./speaker { Speaker }
 
 with test_tabs, Speaker = Silence {}
@@ -186,7 +187,7 @@ test "choosing the same brisk dance again keeps it as it is, and Back undoes the
 test "on a phone the switch is in view as the Program opens, and keeps the focus when it's turned" {
   set_time_limit(120s)
   path = each("/?encore=247", "/?dance=1", "/?dance=24")
-  tab = open_tab("{path}&tune=brisk")
+  tab = open_either_way("{path}&tune=brisk")
   tab.resize(390, 800)
   tab.click("Program")
   (box, sheet) = (tab.bounding_box("Brisk tunes"), tab.bounding_box(css("dialog")))

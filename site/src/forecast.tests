@@ -1,6 +1,7 @@
 // What the page shows of where a previewed call would lead.
 import test_tabs { BrowserTab, css, open_tab, wait }
 import ./onlooker { Silence, marked, standing }
+import ./screens { open_either_way }
 import ./speaker { Speaker }
 
 with test_tabs, Speaker = Silence {}
@@ -68,7 +69,7 @@ test "a marker is on the stage, and hides no face, emblem or letter" {
   // These are each floor's most crowded dance.
   (number, rings) =
     each((4, "AB"), (8, "ABC"), (12, "ABCD"), (16, "AB"), (20, "ABCD"), (24, "ABCD"))
-  tab = open_tab("/?dance={number}")
+  tab = open_either_way("/?dance={number}")
   tab.set_reduced_motion(true)
   tab.resize(390, 800)
   for round in 0..3 {

@@ -1,11 +1,16 @@
 // Helpers that open the page on a screen of some size, and say what can be seen there.
-import test_tabs { BoundingBox, BrowserTab, css, open_blank_tab }
+import test_tabs { BoundingBox, BrowserTab, css, open_blank_tab, open_tab }
 
 pub fn open_touch_screen(path: Str) -> BrowserTab {
   tab = open_blank_tab()
   tab.add_touch_screen()
   tab.visit(path)
   tab
+}
+
+// Runs the test twice, since text and buttons are larger on a touch screen than with a mouse.
+pub fn open_either_way(path: Str) -> BrowserTab {
+  if each("mouse", "touch") == "touch" { open_touch_screen(path) } else { open_tab(path) }
 }
 
 pub data Screen { width: Int, height: Int, has_touch: Bool = false }
