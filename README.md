@@ -68,6 +68,7 @@ been tried in Chromium. It needs Node 22.15 or later to run or test.
 - **A disabled button's key does nothing.**
 - **The floor, "From here" and all six buttons are in view together,** at 1280 by 800 and at 390 by
   800. No hat covers an arrowhead.
+- **All that's said here of fitting the window is as true on a touch screen as with a mouse.**
 - **A screen reader is told each ring's own call,** whatever is previewed, as in "Ring B goes
   anticlockwise and pulls A. In clockwise order: …". When no call can be made, it's told of none.
 - **Each couple's color is at least 20 from every other couple's and from the gray guests',** as a

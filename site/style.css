@@ -59,8 +59,10 @@ main { display: grid; grid-template-columns: minmax(0, 1fr) min(23rem, 42vw); ga
   .page { height: auto; min-height: 100dvh }
   /* A win's button takes the focus. This only scrolls it just into view, so the row isn't lost. */
   :root:has(.message.reunited) { scroll-padding-top: calc(100dvh - 6rem) }
-  .masthead { padding: 0.4rem 0.75rem; gap: 0 }
-  .masthead h1 { font-size: 1.35rem }
+  /* A touch screen's buttons are 44px square. They fill this height, and the title wraps if it must. */
+  .masthead { min-height: 2.8rem; padding: 0 0.25rem 0 0.75rem; gap: 0 }
+  .masthead h1 { font-size: 1.35rem; line-height: 1; white-space: normal }
+  .masthead button:not(.icon) { padding-inline: 0.35rem }
   main { display: flex; flex-direction: column; gap: 0.6rem; padding: 0.6rem 0; background: var(--paper); color: var(--ink) }
   .dance-card { display: contents }
   .dance-card > * { margin-inline: 0.75rem }

@@ -124,7 +124,8 @@ test "on a touch screen 320 wide, nothing is cut off at the right" {
   set_time_limit(60s)
   tab = Screen { width: 320, height: 640, has_touch: true }.open("/?dance=20")
   expect not tab.overflows_horizontally(css("html"))
-  for part in ["8 calls left", "Music", "D untried", css(".controls button")] {
+  (calls_left, entry) = (css("b", text: "8 calls left"), css("li", text: "D untried"))
+  for part in [calls_left, "Music", entry, css(".controls button")] {
     expect tab.bounding_boxes(part).all(box => 0.0 <= box.x and box.x + box.width <= 320.0)
   }
 }
