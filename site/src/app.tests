@@ -130,6 +130,17 @@ test "on a touch screen 320 wide, nothing is cut off at the right" {
   }
 }
 
+test "on a small phone on its side, the card has room for every couple" {
+  set_time_limit(60s)
+  (number, couples) = each((16, 4), (20, 5), (24, 6))
+  tab = Screen { width: 568, height: 320, has_touch: true }.open("/?dance={number}")
+  expect not tab.overflows_horizontally(css(".dance-card, .couples li"))
+  card = tab.bounding_box(css(".dance-card"))
+  parts = tab.bounding_boxes(css(".couples li, .couples .figure"))
+  expect parts.size == 3 * couples
+  expect parts.all(box => card.x <= box.x and box.x + box.width <= card.x + card.width)
+}
+
 test "a window that's both narrow and short isn't cut off at the side" {
   set_time_limit(60s)
   tab = open_either_way("/?dance=24")
