@@ -161,7 +161,7 @@ test "nothing that's needed for play is cut off, in a window of any shape" {
     for height in [256, 375, 479, 480, 800] {
       tab.resize(width, height)
       stage = tab.bounding_box(css(".stage"))
-      too_wide = ["html", ".masthead", ".tune", ".from-here", ".controls", ".message"].filter(
+      too_wide = ["html", ".masthead", ".dance-card > *", ".couples li", "button"].filter(
         part => tab.overflows_horizontally(css(part))
       )
       off_stage = [".track", ".guest", ".caption span", ".forecast span"].filter(
