@@ -141,6 +141,13 @@ test "on a small phone on its side, the card has room for every couple" {
   expect parts.all(box => card.x <= box.x and box.x + box.width <= card.x + card.width)
 }
 
+test "on a small phone on its side, each call of the longest tune stays in its own bar" {
+  set_time_limit(60s)
+  tab = Screen { width: 568, height: 320, has_touch: true }.open("/?dance=16")
+  for _ in 0..10 { tab.press("b") }
+  expect tab.count(css(".tune .called")) == 10 and not tab.overflows_horizontally(css(".tune li"))
+}
+
 test "a window that's both narrow and short isn't cut off at the side" {
   set_time_limit(60s)
   tab = open_either_way("/?dance=24")

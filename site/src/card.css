@@ -8,10 +8,10 @@
 .from-here .won { border-color: #d9a520; background: #ffe9a8 }
 .from-here .dead { background: #ffd9c9 }
 
-.couples ul { display: grid; grid-template-columns: repeat(3, 1fr); gap: 0.4rem; margin: 0; padding: 0; list-style: none }
+.couples ul { display: grid; grid-template-columns: repeat(3, minmax(0, 1fr)); gap: 0.4rem; margin: 0; padding: 0; list-style: none }
 .couples li { position: relative; margin: 0; padding: 0.35rem 0.1rem 0.2rem; border: 1px dashed #c9b58e; border-radius: 8px; font-size: 0.78rem; text-align: center }
 .couples li.together { border: 1px solid #d9a520; background: #ffe9a8; font-weight: 700 }
-.couples svg { display: block; height: 2.9rem; margin: auto }
+.couples svg { display: block; max-width: 100%; height: 2.9rem; margin: auto }
 .left, .right { transition: translate 0.4s }
 .left { translate: -44px }
 .right { translate: 44px }

@@ -11,7 +11,7 @@ li svg { display: block; width: 100%; height: 2.8rem; overflow: visible }
   inset: 0.5rem 0 0;
   display: grid;
   place-items: center;
-  width: 1.75rem;
+  width: min(1.75rem, 100%);
   height: 1.75rem;
   margin: auto;
   border-radius: 50%;
