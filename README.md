@@ -65,6 +65,8 @@ been tried in Chromium. It needs Node 22.15 or later to run or test.
   undoes the switch, which stays in view as the Program scrolls.
 - **A hint can be read at once,** whatever is previewed and however the page is scrolled. The
   preview stays as it was.
+- **However a dance is come to, it begins as it does when its address is opened,** with the page and
+  the card scrolled to the top. That goes for Back, Forward, a reload and the switch too.
 - **A disabled button's key does nothing.**
 - **The floor, "From here" and all six buttons are in view together,** at 1280 by 800 and at 390 by
   800. No hat covers an arrowhead.

@@ -1,4 +1,5 @@
 import icons { Icon }
+import router
 import widgets/tooltips
 import ./advice
 import ./arrows
@@ -44,13 +45,22 @@ type Sheet = program | help
 var open_sheet: Sheet? = none
 
 view Page() {
+  // A new address starts a dance afresh, and its title and its calls left are at the top.
+  task scroll_to_top {
+    restart on router.url
+
+    // The router may put the page's old scroll back, as it does for Back, so this comes after it.
+    _ = await Window.next_frame()
+    for id in ["html", "card"] { Window.scroll(id, 0, 0) }
+  }
+
   <div class="page light" on.keydown={keys.press(event)}>
     <title>"{evening.listing.title} · Two Left Feet"</title>
     <Masthead/>
     <main>
       <Hint/>
       <Scenery><Stage/><Caption/><Forecast/></Scenery>
-      <div class="dance-card">
+      <div id="card" class="dance-card">
         <card.Heading/>
         <Stave/>
         <card.FromHere/>

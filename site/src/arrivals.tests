@@ -87,6 +87,5 @@ test "however a dance is come to, it's laid out as it is when its address is ope
     :reload => tab.reload()
   }
 
-  wait(1s)
   expect layout(tab) == layout(screen.open(tab.address()))
 }
