@@ -1,6 +1,6 @@
 // What a press of a ring does, which depends on how that ring is drawn.
 import test_tabs { BrowserTab, becomes_true, css, open_tab, wait }
-import ./onlooker { Silence, arrows, standing, swirl }
+import ./onlooker { Silence, arrows, standing, swirl, tune }
 import ./screens { open_touch_screen }
 import ./speaker { Speaker }
 import ./venues { ring_name }
@@ -69,6 +69,42 @@ test "a click on a pulled ring stops a showing, and the next click calls that ri
     wait(5s)
     expect tab.is_visible("{left} calls left") and caption(tab) == "A steps clockwise."
   }
+}
+
+type Holder = finger | mouse
+
+fn put_down(tab: BrowserTab, holder: Holder, target: Str) {
+  box = tab.bounding_box(target)
+  match holder {
+    :finger => tab.finger_down(target, box.width / 2.0, box.height / 2.0)
+    :mouse => {
+      tab.hover(target)
+      tab.pointer_down()
+    }
+  }
+}
+
+fn let_go(tab: BrowserTab, holder: Holder) {
+  if holder == :finger { tab.finger_up() } else { tab.pointer_up() }
+}
+
+test "a press on a pulled ring makes no call, though Show me makes one before it's let go" {
+  set_time_limit(60s)
+  holder = each(Holder.all)
+  target = each(".hub-A", ".hub-A .pull")
+  tab = open_touch_screen("/?dance=2")
+  tab.tap("Show me")
+  wait(1100ms)
+  expect tab.texts(css(".hub-A .pull")) == ["pulled"]
+  put_down(tab, holder, css(target))
+  wait(150ms)
+  expect tune(tab) == "B"
+  let_go(tab, holder)
+  wait(3s)
+  expect tune(tab) == "B" and caption(tab) == "A steps clockwise."
+
+  if holder == :finger { tab.tap("Call A") } else { tab.click("Call A") }
+  expect tune(tab) == "BA"
 }
 
 // Dance 9 after one call, with the pointer on B, and C previewed because it was pressed.
