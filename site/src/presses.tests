@@ -103,7 +103,8 @@ test "a press on a pulled ring makes no call, though Show me makes one before it
   wait(3s)
   expect tune(tab) == "B" and caption(tab) == "A steps clockwise."
 
-  if holder == :finger { tab.tap("Call A") } else { tab.click("Call A") }
+  put_down(tab, holder, "Call A")
+  let_go(tab, holder)
   expect tune(tab) == "BA"
 }
 
@@ -251,4 +252,68 @@ test "a tap does what its ring was showing before the finger came, whatever pull
   expect tab.texts(css(".hub-A .pull")) == ["pulled"]
   for _ in 0..2 { check_press(tab, "A", :tap) }
   expect tab.texts(css(".tune .called")) == ["A"]
+}
+
+type Meanwhile = pause | call | start_over | hint | focus_away | show_me | change_dance
+
+test "a press that begins on a pulled ring only previews it, whatever happens before it ends" {
+  set_time_limit(120s)
+  holder = each(Holder.all)
+  tab = open_touch_screen("/?dance=24&tune=brisk")
+  tab.set_frame_rate(4)
+  for label in ["Program", "Brisk tunes", "Close"] { tab.click(label) }
+
+  // The mouse comes first, or its own preview would be the latest. C pulls D, and D pulls A.
+  if holder == :mouse { tab.hover("Call A") }
+  match each("focus", "showing", "press") {
+    "focus" => tab.focus("Call D")
+    "showing" => tab.fire_event("Show me", "click")
+    else => {
+      tab.focus("Call C")
+      tab.press("d")
+    }
+  }
+
+  expect tab.texts(css(".hub-A .pull")) == ["pulled"]
+  put_down(tab, holder, "Call A")
+  match each(Meanwhile.all) {
+    :pause => wait(1300ms)
+    :call => tab.press("b")
+    :start_over => for key in ["b", "r"] { tab.press(key) }
+    :hint => tab.press("h")
+    :focus_away => tab.focus("Program")
+    :show_me => tab.fire_event("Show me", "click")
+    :change_dance => tab.back()
+  }
+
+  calls = tune(tab)
+  let_go(tab, holder)
+  wait(3s)
+  expect tune(tab) == calls and previewed(tab) == "A"
+
+  put_down(tab, holder, "Call A")
+  let_go(tab, holder)
+  expect tune(tab) == "{calls}A"
+}
+
+test "a press that slides off makes no call, and has no bearing on the next" {
+  set_time_limit(60s)
+  holder = each(Holder.all)
+  tab = open_touch_screen("/?dance=2")
+  tab.hover("Call A")
+  if each("resting", "pulled") == "pulled" { tab.focus("Call B") }
+  put_down(tab, holder, "Call A")
+  if holder == :finger {
+    tab.finger_move(css("h1"), 5.0, 5.0)
+  } else {
+    tab.point_at(css("h1"), 5.0, 5.0)
+  }
+
+  let_go(tab, holder)
+  expect tune(tab) == ""
+
+  // A screen reader's click may come with no pointer at all.
+  tab.focus("Call A")
+  tab.fire_event("Call A", "click")
+  expect tune(tab) == "A"
 }
