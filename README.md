@@ -25,10 +25,12 @@ been tried in Chromium. It needs Node 22.15 or later to run or test.
   any showing of the solution and previews that ring's own call, which the next press makes. That
   preview lasts until a call, Undo, Start over, Best try, Show me or a change of dance, or until the
   pointer or the focus next arrives at a letter. It outlasts Hint. Every other press calls at once.
+- **A press that begins on a ring marked "pulled" never calls it,** whatever happens before the
+  finger or the button is let go. A call that Show me made meanwhile stands.
 - **A finger or a pen previews a letter while it's on it,** and then leaves the preview as it found
-  it. So a tap goes by how its ring was drawn before the finger came. On a phone, holding a letter
-  previews it, lifting makes the call, and sliding off makes none. A pen that hovers previews as a
-  mouse does.
+  it. So that preview doesn't let a tap call a pulled ring. On a phone, holding a letter previews
+  it, lifting makes the call, and sliding off makes none. A pen that hovers previews as a mouse
+  does.
 - **A key goes by what's drawn when it's pressed,** so fast keys may differ from slow ones.
 - **A preview marks where they land.** Each partner or Barnaby whom the call would leave in another
   place, after any pull, gets a marker there, which hides no face, emblem or letter. Under the
@@ -100,6 +102,8 @@ been tried in Chromium. It needs Node 22.15 or later to run or test.
   partners.
 - The letter that was last pointed at or focused is previewed, of those that still are. During Show
   me, the call that's coming is previewed instead.
+- A ring that comes to be marked "pulled" while it's held is only previewed too. A click or a tap on
+  Redo goes by what's drawn as it's let go.
 - A hint is shown above the floor, as well as on the card. When that place is scrolled out of view,
   the hint stays at the window's edge.
 - The usual tune has two more calls than the shortest solution. A win on a tune's last call counts.
@@ -126,9 +130,10 @@ Calls and arrows:
 - **A ring that the player calls never steps against its arrows,** whatever is previewed.
 - **A call leaves everyone where its markers said,** with as many couples side by side as it
   foretold. There's a marker for each partner or Barnaby who changes place, and for nobody else.
-- **A press makes its call unless the dance is won, the tune is over or the ring is marked as
-  pulled.** Pressing a pulled ring moves nobody, uses none of the tune and stops Show me. That it
-  then previews that ring is only tested.
+- **A press makes its call unless the dance is won, the tune is over, or the ring is marked as
+  pulled or was when the press began.** Pressing a pulled ring moves nobody and uses none of the
+  tune, and while a call can be made it stops Show me. Noting the mark as a finger or a button comes
+  down is only tested, and so is previewing that ring afterward.
 - **Undo takes back just the last call,** and always lets play go on.
 
 Dances and tunes:

@@ -59,11 +59,38 @@ fn aimer_of(event: PointerEvent) -> Aimer {
   if event.touch or event.pen { :finger } else { :pointer }
 }
 
+// A finger arrives and comes down at once, and so does a pen that can't hover.
+fn is_hovering(event: PointerEvent) -> Bool {
+  not event.touch and not (event.pen and event.pressure > 0.0)
+}
+
 pub view CallButton(ring: Size) {
+  // Whether the ring was marked as pulled when a finger or a button last came down on it.
+  var began_pulled = false
+
+  // A finger's own preview starts here, since it takes that mark away.
+  fn come_down(aimer: Aimer) {
+    @began_pulled = part_in(evening.preview, ring) == :pulled
+    if aimer == :finger { evening.aim_at(ring, aimer) }
+  }
+
+  // A screen reader's click may have no count, and then nothing came down before it.
+  fn let_go(click: PointerEvent) {
+    evening.press(ring, began_pulled: @began_pulled and click.click_count > 0)
+    @began_pulled = false
+  }
+
   if ring >= evening.plan.circles.size { return }
 
   ruling = evening.game.ruling(ring)
   part = part_in(evening.preview, ring)
+  tag = if part == :pulled {
+    "pulled"
+  } else if evening.is_dancing and ruling.pulled is some(pulled) {
+    "pulls {ring_name(pulled.ring)}"
+  } else {
+    ""
+  }
 
   // A press doesn't take the focus, or its preview would stay after the pointer had gone.
   <g
@@ -75,11 +102,13 @@ pub view CallButton(ring: Size) {
     aria-label="Call {ring_name(ring)}"
     aria-description={if evening.is_dancing { words.describe_ruling(ruling) }}
     aria-disabled={not evening.is_dancing}
-    on.click={evening.press(ring)}
+    on.pointerdown={come_down(aimer_of(event))}
+    on.pointercancel={@began_pulled = false}
+    on.click={let_go(event)}
     on.keydown.enter.prevent={if not event.repeat { evening.press(ring) }}
     on.keydown.space.prevent={if not event.repeat { evening.press(ring) }}
     on.mousedown.prevent={}
-    on.pointerenter={evening.aim_at(ring, aimer_of(event))}
+    on.pointerenter={if is_hovering(event) { evening.aim_at(ring, aimer_of(event)) }}
     on.pointerleave={evening.stop_aiming_at(ring, aimer_of(event))}
     on.focus={evening.aim_at(ring, :focus)}
     on.blur={evening.stop_aiming_at(ring, :focus)}
@@ -88,11 +117,7 @@ pub view CallButton(ring: Size) {
     <circle class="disc" r="29"/>
     <text class="letter" y="12">{ring_name(ring)}</text>
     if evening.is_dancing { <Swirl way={way_shown(ring)}/> }
-    if part == :pulled {
-      <Tag label="pulled"/>
-    } else if evening.is_dancing and ruling.pulled is some(pulled) {
-      <Tag label="pulls {ring_name(pulled.ring)}"/>
-    }
+    <Tag label={tag}/>
   </g>
 }
 
@@ -103,8 +128,9 @@ view Swirl(way: Way) {
   </g>
 }
 
+// An empty tag is only hidden, since a mouse's click is lost if what it came down on is removed.
 view Tag(label: Str) {
-  <g class="pull">
+  <g class={if label.is_empty() { "no-pull" } else { "pull" }}>
     <rect x="-41" y="22" width="82" height="27" rx="13"/>
     <text y="42">{label}</text>
   </g>

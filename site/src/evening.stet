@@ -119,8 +119,8 @@ fn drop_aim(aimer: Aimer) { @aims.retain(aim => aim.aimer != aimer) }
 
 pub fn stop_aiming_at(ring: Size, aimer: Aimer) { @aims.retain(aim => aim != Aim { aimer, ring }) }
 
-pub fn press(ring: Size) {
-  match @visit.press(ring, @preview) {
+pub fn press(ring: Size, began_pulled: Bool = false) {
+  match @visit.press(ring, @preview, began_pulled) {
     :called(ruling) => {
       take_over()
       drop_aim(:press)

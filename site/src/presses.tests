@@ -312,8 +312,8 @@ test "a press that slides off makes no call, and has no bearing on the next" {
   let_go(tab, holder)
   expect tune(tab) == ""
 
-  // A screen reader's click may come with no pointer at all.
+  // After a finger, the click comes with no pointer, as a screen reader's may.
   tab.focus("Call A")
-  tab.fire_event("Call A", "click")
+  if holder == :finger { tab.fire_event("Call A", "click") } else { tab.click("Call A") }
   expect tune(tab) == "A"
 }

@@ -60,11 +60,12 @@ pub fn Visit.stars(self) -> Stars {
 // What came of pressing a ring.
 pub type Press = called(Ruling) | only_previewed | refused
 
-// The player presses a ring, while the arrows show `preview`.
-pub fn Visit.press(edit self, ring: Size, preview: Ruling?) -> Press {
+// The player's press of a ring ends, while the arrows show `preview`. `began_pulled` is whether the
+// ring was marked as pulled when the finger or the button came down.
+pub fn Visit.press(edit self, ring: Size, preview: Ruling?, began_pulled: Bool) -> Press {
   spec can_call = old @game.outcome() == :dancing and ring < (old @game).dance.floor.rings.size
   claim (result != :refused) == can_call
-  claim (result == :only_previewed) == (can_call and preview?.pulled?.ring == ring)
+  claim (result == :only_previewed) == (can_call and (began_pulled or preview?.pulled?.ring == ring))
   claim match result {
     :called(ruling) => ruling == (old @game).ruling(ring)
       and @game.calls == old @game.calls + [ring]
@@ -73,6 +74,9 @@ pub fn Visit.press(edit self, ring: Size, preview: Ruling?) -> Press {
     :only_previewed => identical(@game, old @game) and @advice == old @advice and not @is_watching
     :refused => identical(self, old self)
   }
+
+  // A press that began on a pulled ring moves nobody, whatever has happened since.
+  claim if began_pulled { identical(@game, old @game) }
 
   // A ring that the player calls never steps against the arrows that it was showing.
   claim if result is :called(ruling) { ruling.called.way == way_shown(old @game, preview, ring) }
@@ -92,7 +96,7 @@ pub fn Visit.press(edit self, ring: Size, preview: Ruling?) -> Press {
     identical(@notebook, old @notebook)
   }
 
-  if @game.can_call(ring) and preview?.pulled?.ring == ring {
+  if @game.can_call(ring) and (began_pulled or preview?.pulled?.ring == ring) {
     @is_watching = false
     return :only_previewed
   }
