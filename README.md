@@ -209,8 +209,9 @@ doesn't overflow the stack. The longest line has ten calls.
   thousands of lines don't slow a press was measured by hand: in Chromium, one took about 0.6 ms
   with 2,000 lines and with 50,000.
 - Which call is previewed, under random moves of the pointer and the focus, and all through Show me.
-- That a key, a click or a tap does what its ring was showing, and what ends a press's preview. No
-  test uses a pen.
+- That a key, a click or a tap does what its ring was showing, and what ends a press's preview. A
+  finger or a button is also held on a pulled ring while Show me, keys, the focus or Back change the
+  floor. No test uses a pen.
 - What a screen reader is told of each ring, beside both the arrows and the plain model, and the
   text that it's given to announce. No test uses a real one.
 - That partners share a color and an emblem that nobody else has. site/test/partners.mjs reads the
@@ -227,7 +228,10 @@ doesn't overflow the stack. The longest line has ten calls.
 - That an encore's address goes on meaning the same dance, for one encore on each floor.
 - The counts on the card, the keys and holding them, touch, addresses and two tabs at once.
 - That nothing is cut off, in windows from 320 by 256 to 1280 by 800, and that the floor, the row
-  and the buttons are in view together.
+  and the buttons are in view together. Both are tried with a mouse and with an emulated touch
+  screen.
+- That a hint is in view at once, in ten windows, scrolled to either end, with or without a preview.
+- That each way of coming to a dance lays it out as opening its address does.
 - The notes that each call plays, and muting. No test judges how the music sounds.
 
 ## The code

@@ -16,6 +16,9 @@ test "on a small laptop, a hint is in view while the pointer goes on previewing 
   expect screen.shows(tab, "There’s no way home from here in time. Undo 1 call.")
   expect screen.shows(tab, "A steps clockwise.") and screen.shows(tab, "3 calls left")
   expect tab.count(css(".marker")) == 4 and marked(tab, :kitchen) == markers
+
+  // The pointer can only reach it if nothing is over it.
+  tab.hover(css(".hint span"))
 }
 
 test "a hint and the floor are both in view while a letter has the focus" {

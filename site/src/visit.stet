@@ -65,7 +65,8 @@ pub type Press = called(Ruling) | only_previewed | refused
 pub fn Visit.press(edit self, ring: Size, preview: Ruling?, began_pulled: Bool) -> Press {
   spec can_call = old @game.outcome() == :dancing and ring < (old @game).dance.floor.rings.size
   claim (result != :refused) == can_call
-  claim (result == :only_previewed) == (can_call and (began_pulled or preview?.pulled?.ring == ring))
+  claim (result == :only_previewed)
+    == (can_call and (began_pulled or preview?.pulled?.ring == ring))
   claim match result {
     :called(ruling) => ruling == (old @game).ruling(ring)
       and @game.calls == old @game.calls + [ring]
