@@ -36,6 +36,6 @@
 .letter { font-family: var(--font-heading); font-size: 36px }
 .shaft { fill: none; stroke: var(--way); stroke-width: 5; stroke-linecap: round }
 .tip { fill: var(--way) }
-.no-pull { display: none }
+.no-pull { visibility: hidden }
 .pull rect { fill: var(--ink); stroke: var(--way); stroke-width: 2 }
 .hub .pull text { fill: #fff; font-size: 19px }
