@@ -1,5 +1,5 @@
 import test_tabs { css, open_tab, wait }
-import ./onlooker { Silence, dance_through, standing }
+import ./onlooker { Silence, dance_through, press_keys, standing }
 import ./speaker { Speaker }
 
 with test_tabs, Speaker = Silence {}
@@ -85,6 +85,21 @@ test "the recorded solution is played from the start, and watching it earns noth
   tab.press_in("Call A", "enter")
   tab.click("Program")
   expect tab.is_visible("0 of 72 stars")
+}
+
+test "watching after a win leads nowhere, and leaves that win one star but its three saved" {
+  tab = open_tab("/?dance=1")
+  dance_through(tab, "AA")
+  tab.click("Show me")
+  wait(8s)
+  expect tab.is_visible("A, A. Start over to dance it yourself.")
+  expect not tab.is_visible("Next dance")
+    and tab.is_disabled("Hint")
+    and tab.is_disabled("Best try")
+  press_keys(tab, "rt")
+  expect tab.is_visible("Reunited!") and tab.count(css(".message .earned")) == 1
+  tab.click("Program")
+  expect tab.is_visible("3 of 72 stars")
 }
 
 test "each call of a showing is previewed before it's made, wherever the pointer rests" {

@@ -1,10 +1,22 @@
 // Whether a hint can be read as soon as it's asked for.
-import test_tabs { BoundingBox, BrowserTab, css }
-import ./onlooker { Silence, dance_through, marked }
+import test_tabs { BoundingBox, BrowserTab, css, open_tab }
+import ./onlooker { Silence, dance_through, marked, press_keys }
 import ./screens { Screen, is_inside, scroll_card }
 import ./speaker { Speaker }
 
 with test_tabs, Speaker = Silence {}
+
+test "a hint above the floor stands in for the caption's prompt, until a call ends it" {
+  tab = open_tab("/?dance=12")
+  press_keys(tab, "aaaah")
+  expect tab.texts(css(".hint")) == ["Hint: There’s no way home from here in time. Undo 1 call."]
+  expect tab.texts(css(".caption")).join("") == ""
+  press_keys(tab, "z")
+  expect tab.texts(css(".hint")) == ["Hint: Call B. You’re 4 calls from home."]
+  press_keys(tab, "b")
+  expect tab.count(css(".hint")) == 0
+  expect tab.texts(css(".caption")).join("") == "Press a letter to call its ring."
+}
 
 test "on a small laptop, a hint is in view while the pointer goes on previewing a letter" {
   set_time_limit(60s)

@@ -296,6 +296,18 @@ test "a press that begins on a pulled ring only previews it, whatever happens be
   expect tune(tab) == "{calls}A"
 }
 
+test "a ring that comes to be marked pulled while it's held is only previewed" {
+  set_time_limit(60s)
+  tab = open_tab("/?dance=2")
+  put_down(tab, :mouse, "Call A")
+  tab.focus("Call B")
+  expect tab.texts(css(".hub-A .pull")) == ["pulled"]
+  let_go(tab, :mouse)
+  expect tune(tab) == "" and tab.is_visible("4 calls left") and caption(tab) == "A steps clockwise."
+  tab.click("Call A")
+  expect tune(tab) == "A"
+}
+
 test "a press that slides off makes no call, and has no bearing on the next" {
   set_time_limit(60s)
   holder = each(Holder.all)

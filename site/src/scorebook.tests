@@ -1,5 +1,5 @@
 import test_tabs { BrowserTab, css, open_blank_tab, open_tab }
-import ./onlooker { Silence }
+import ./onlooker { Silence, dance_through }
 import ./speaker { Speaker }
 import ./venues { ring_name }
 
@@ -134,6 +134,25 @@ test "text that isn't a set of entries gives no stars, and is kept aside" {
   for _ in 0..2 { tab.press("a") }
   tab.reload()
   expect stars_in_program(tab).sum() == 3 and kept_aside(tab) == unreadable
+}
+
+test "an entry that's no dance's isn't counted, and is saved again as it was" {
+  tab = open_with_text(`{"best":{"owl":3,"polka":2}}`)
+  expect stars_in_program(tab).sum() == 3
+  dance_through(tab, "AA")
+  expect stars_in_program(tab).sum() == 6 and kept_aside(tab) is none
+  expect tab.stored(:local, progress_key) == `{"best":{"owl":3,"polka":2,"first_steps":3}}`
+}
+
+test "a win that can't be saved is still a win, and a notice says so" {
+  tab = open_tab("/?dance=1")
+  tab.set_storage_full(true)
+  dance_through(tab, "AA")
+  expect tab.is_visible("Reunited!") and tab.count(css(".message .earned")) == 3
+  expect tab.is_visible("Next dance")
+  expect tab.is_visible("Your changes couldn't be saved on this device.")
+  tab.click("Dismiss")
+  expect not tab.is_visible("Your changes couldn't be saved on this device.")
 }
 
 test "two tabs that are open when an entry is damaged both add to what's left" {

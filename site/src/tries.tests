@@ -78,6 +78,19 @@ test "a click or a tap on Redo goes by the preview of the letter that has the fo
   }
 }
 
+test "a click on Redo goes by what's drawn as it's let go" {
+  set_time_limit(60s)
+  tab = open_tab("/?dance=2")
+  press_keys(tab, "az")
+  tab.focus("Call B")
+  expect tab.texts(css(".hub-A .pull")) == ["pulled"]
+  tab.hover("Redo")
+  tab.pointer_down()
+  tab.focus("Program")
+  tab.pointer_up()
+  expect tune(tab) == "A"
+}
+
 test "Enter that's held on Redo makes one call" {
   tab = open_tab("/?dance=1")
   press_keys(tab, "bbbr")

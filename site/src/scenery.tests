@@ -1,0 +1,15 @@
+import test_tabs { css, open_tab }
+import ./onlooker { Silence, dance_through, row }
+import ./speaker { Speaker }
+
+with test_tabs, Speaker = Silence {}
+
+test "petals fall on a win, and go when it's undone" {
+  tab = open_tab("/?dance=1")
+  expect tab.count(css(".petals")) == 0
+  dance_through(tab, "AA")
+  expect tab.is_visible(css(".stage .petals i"))
+  tab.press("z")
+  expect tab.count(css(".petals")) == 0 and tab.is_visible("3 calls left")
+  expect row(tab) == "A won in 2, B untried"
+}
