@@ -11,6 +11,7 @@ import ./encores
 import ./evening
 import ./help { Help }
 import ./keys
+import ./presses
 import ./scenery { Scenery }
 import ./scorebook
 import ./solver
@@ -23,8 +24,9 @@ with Speaker = WebAudio {}
 
 // Only a call saves stars, and only a key, a ring's button or Redo makes one, so watching saves
 // none.
-claim never uses scorebook.award except [evening.press]
-claim never uses evening.press except [keys.press, arrows.CallButton, evening.redo]
+claim never uses scorebook.award except [presses.press]
+claim never uses Visit.press except [presses.press]
+claim never uses presses.press except [keys.press, arrows.CallButton, evening.redo]
 claim never uses evening.redo except [keys.press, card.Controls]
 
 // Only Hint and Show me give away a call, since they count as help. An encore only asks the solver

@@ -1,7 +1,8 @@
-// The arrows that show what each call would do, and the buttons that make the calls.
-import ./evening { Aimer }
+// Draws each ring's track, arrows and button, which show what its call would do.
+import ./evening
 import ./floor { Way }
 import ./geometry { Circle }
+import ./presses { Pressable }
 import ./signs { part_in }
 import ./venues { ring_name }
 import ./words
@@ -55,70 +56,24 @@ view Arrowhead(circle: Circle, angle: F64, way: Way) {
   </g>
 }
 
-fn aimer_of(event: PointerEvent) -> Aimer {
-  if event.touch or event.pen { :finger } else { :pointer }
-}
-
-// A finger arrives and comes down at once, and so does a pen that can't hover.
-fn is_hovering(event: PointerEvent) -> Bool {
-  not event.touch and not (event.pen and event.pressure > 0.0)
-}
-
 pub view CallButton(ring: Size) {
-  // Whether the ring was marked as pulled when a finger or a button last came down on it.
-  var began_pulled = false
-
-  // A finger's own preview starts here, since it takes that mark away.
-  fn come_down(aimer: Aimer) {
-    @began_pulled = part_in(evening.preview, ring) == :pulled
-    if aimer == :finger { evening.aim_at(ring, aimer) }
-  }
-
-  // A screen reader's click may have no count, and then nothing came down before it.
-  fn let_go(click: PointerEvent) {
-    evening.press(ring, began_pulled: @began_pulled and click.click_count > 0)
-    @began_pulled = false
-  }
-
   if ring >= evening.plan.circles.size { return }
 
-  ruling = evening.game.ruling(ring)
-  part = part_in(evening.preview, ring)
-  tag = if part == :pulled {
-    "pulled"
-  } else if evening.is_dancing and ruling.pulled is some(pulled) {
-    "pulls {ring_name(pulled.ring)}"
-  } else {
-    ""
-  }
-
-  // A press doesn't take the focus, or its preview would stay after the pointer had gone.
-  <g
-    class="hub hub-{ring_name(ring)} {way_shown(ring).name} part-{part.name}"
+  <Pressable
+    ring={ring}
+    class="hub hub-{ring_name(ring)} {way_shown(ring).name} part-{part_in(evening.preview, ring).name}"
     class.is-advised={evening.advice?.next_call() == ring}
     transform="translate({evening.plan.hub(ring).svg()}) scale({evening.plan.venue.hub_scale})"
-    role="button"
-    tabindex="0"
     aria-label="Call {ring_name(ring)}"
-    aria-description={if evening.is_dancing { words.describe_ruling(ruling) }}
+    aria-description={if evening.is_dancing { words.describe_ruling(evening.game.ruling(ring)) }}
     aria-disabled={not evening.is_dancing}
-    on.pointerdown={come_down(aimer_of(event))}
-    on.pointercancel={@began_pulled = false}
-    on.click={let_go(event)}
-    on.keydown.enter.prevent={if not event.repeat { evening.press(ring) }}
-    on.keydown.space.prevent={if not event.repeat { evening.press(ring) }}
-    on.mousedown.prevent={}
-    on.pointerenter={if is_hovering(event) { evening.aim_at(ring, aimer_of(event)) }}
-    on.pointerleave={evening.stop_aiming_at(ring, aimer_of(event))}
-    on.focus={evening.aim_at(ring, :focus)}
-    on.blur={evening.stop_aiming_at(ring, :focus)}
   >
     <circle class="reach" r="60"/>
     <circle class="disc" r="29"/>
     <text class="letter" y="12">{ring_name(ring)}</text>
     if evening.is_dancing { <Swirl way={way_shown(ring)}/> }
-    <Tag label={tag}/>
-  </g>
+    <Tag label={words.tag(evening.game, evening.preview, ring)}/>
+  </Pressable>
 }
 
 view Swirl(way: Way) {

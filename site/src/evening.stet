@@ -6,9 +6,9 @@ import ./calls { Ruling }
 import ./forecast
 import ./game { Outcome }
 import ./motion { Motion }
-import ./scorebook
+import ./presses
 import ./tune
-import ./visit { Visit }
+import ./visit { Press, Visit }
 
 pub var listing = address.listing()
 pub var tempo = address.tempo()
@@ -108,39 +108,24 @@ task play_ending {
 fn wants_motion() -> Bool { not Window.matches_media("(prefers-reduced-motion: reduce)") }
 
 pub fn aim_at(ring: Size, aimer: Aimer) {
-  // A finger comes and goes before its tap is heard. It has to leave the preview as it found it, so
-  // that the tap is judged by the arrows that the player saw.
-  if aimer != :finger { drop_aim(:press) }
   drop_aim(aimer)
   @aims.push(Aim { aimer, ring })
 }
 
-fn drop_aim(aimer: Aimer) { @aims.retain(aim => aim.aimer != aimer) }
+pub fn drop_aim(aimer: Aimer) { @aims.retain(aim => aim.aimer != aimer) }
 
 pub fn stop_aiming_at(ring: Size, aimer: Aimer) { @aims.retain(aim => aim != Aim { aimer, ring }) }
 
-pub fn press(ring: Size, began_pulled: Bool = false) {
-  match @visit.press(ring, @preview, began_pulled) {
-    :called(ruling) => {
-      take_over()
-      drop_aim(:press)
-      perform(ruling)
-      if @stars > 0 { scorebook.award(@listing, @stars) }
-    }
-    :only_previewed => {
-      take_over()
-      aim_at(ring, :press)
-    }
-    :refused => return
-  }
+pub fn press(ring: Size, preview: Ruling?, began_pulled: Bool) -> Press {
+  @visit.press(ring, preview, began_pulled)
 }
 
 pub fn redo() {
-  if @ring_to_redo is some(ring) { press(ring) }
+  if @ring_to_redo is some(ring) { presses.press(ring) }
 }
 
 // Dances and plays the call that has just been made.
-fn perform(ruling: Ruling) {
+pub fn perform(ruling: Ruling) {
   if wants_motion() { @movement.show_call(ruling) }
   bar = @melody[@game.calls.size - 1]
   if ruling.pulled is none { band.play_bar(bar) } else { band.play_stumble(bar) }
@@ -200,7 +185,7 @@ action play_solution() {
 }
 
 // Whatever the player does ends a showing of the solution.
-fn take_over() {
+pub fn take_over() {
   play_solution.stop()
   @shown_ring = none
 }

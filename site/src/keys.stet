@@ -2,6 +2,7 @@
 import widgets/shortcuts { Command }
 import ./band
 import ./evening
+import ./presses
 import ./venues { ring_name }
 
 pub type Action = call(Size) | undo | redo | start_over | best_try | hint | music
@@ -28,7 +29,7 @@ pub fn press(key: KeyEvent) {
   if key.repeat { return }
   chosen = @listener.press(key, @commands) else return
   match chosen {
-    :call(ring) => evening.press(ring)
+    :call(ring) => presses.press(ring)
     :undo => evening.undo()
     :redo => evening.redo()
     :start_over => if evening.can_start_over { evening.start_over() }

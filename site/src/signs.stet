@@ -3,6 +3,9 @@ import ./calls { Ruling }
 import ./floor { Way }
 import ./game { Game }
 
+// Whether the ring is marked "pulled".
+pub fn is_pulled(preview: Ruling?, ring: Size) -> Bool { preview?.pulled?.ring == ring }
+
 // A ring's part in the call that's being aimed at. When there's no such call, it's `resting`.
 pub type Part = resting | called | pulled | left_out
 
@@ -15,7 +18,7 @@ pub fn part_in(preview: Ruling?, ring: Size) -> Part {
 
   ruling = preview else return :resting
   if ruling.called.ring == ring { return :called }
-  if ruling.pulled?.ring == ring { :pulled } else { :left_out }
+  if is_pulled(preview, ring) { :pulled } else { :left_out }
 }
 
 // A ring's arrows show its own call, except while the call that's aimed at would pull it.

@@ -7,7 +7,7 @@ import ./forecast { are_marked, couples_after, landings }
 import ./game { Game }
 import ./notebook { Notebook }
 import ./progress { Stars, stars_for }
-import ./signs { way_shown }
+import ./signs { is_pulled, way_shown }
 
 pub type Visit {
   pub readonly game: Game,
@@ -97,7 +97,7 @@ pub fn Visit.press(edit self, ring: Size, preview: Ruling?, began_pulled: Bool) 
     identical(@notebook, old @notebook)
   }
 
-  if @game.can_call(ring) and (began_pulled or preview?.pulled?.ring == ring) {
+  if @game.can_call(ring) and (began_pulled or is_pulled(preview, ring)) {
     @is_watching = false
     return :only_previewed
   }

@@ -5,6 +5,7 @@ import ./forecast { couples_after }
 import ./game { Game, Outcome }
 import ./notebook { Entry }
 import ./program { Listing }
+import ./signs { is_pulled }
 import ./venues { ring_name }
 
 pub table prompt(outcome: Outcome) -> Str {
@@ -25,6 +26,14 @@ fn describe_own_call(ruling: Ruling) -> Text {
   goes = "goes {ruling.called.way.name}"
   pulled = ruling.pulled else return goes
   "{goes} and pulls {ring_name(pulled.ring)}"
+}
+
+// What's written under a ring's letter, which may be nothing.
+pub fn tag(game: Game, preview: Ruling?, ring: Size) -> Text {
+  if is_pulled(preview, ring) { return "pulled" }
+  if not game.can_call(ring) { return "" }
+  pulled = game.ruling(ring).pulled else return ""
+  "pulls {ring_name(pulled.ring)}"
 }
 
 pub fn describe_listing(listing: Listing) -> Text {
