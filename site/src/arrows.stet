@@ -1,4 +1,6 @@
 // Draws each ring's track, arrows and button, which show what its call would do.
+import ./aiming
+import ./animation
 import ./evening
 import ./floor { Way }
 import ./geometry { Circle }
@@ -7,11 +9,11 @@ import ./signs { part_in }
 import ./venues { ring_name }
 import ./words
 
-fn way_shown(ring: Size) -> Way { signs.way_shown(evening.game, evening.preview, ring) }
+fn way_shown(ring: Size) -> Way { signs.way_shown(evening.game, aiming.preview, ring) }
 
 pub view RingTrack(ring: Size) {
   circle = evening.plan.circles.get(ring) else return
-  turning = if evening.movement.pending.first() is some(turn) and turn.ring == ring {
+  turning = if animation.movement.pending.first() is some(turn) and turn.ring == ring {
     some(turn.way)
   } else {
     none
@@ -20,8 +22,8 @@ pub view RingTrack(ring: Size) {
   way = turning else way_shown(ring)
 
   <g
-    class="ring ring-{ring_name(ring)} {way.name} part-{part_in(evening.preview, ring).name}"
-    class.is-idle={not evening.is_dancing or not evening.is_still}
+    class="ring ring-{ring_name(ring)} {way.name} part-{part_in(aiming.preview, ring).name}"
+    class.is-idle={not evening.is_dancing or not animation.is_still}
     class.is-turning={turning is not none}
     role="img"
     aria-label={words.describe_ring(evening.game, ring)}
@@ -39,8 +41,8 @@ pub view RingArrows(ring: Size) {
   way = way_shown(ring)
 
   <g
-    class="arrows arrows-{ring_name(ring)} {way.name} part-{part_in(evening.preview, ring).name}"
-    class.is-idle={not evening.is_still}
+    class="arrows arrows-{ring_name(ring)} {way.name} part-{part_in(aiming.preview, ring).name}"
+    class.is-idle={not animation.is_still}
   >
     for gap, angle in evening.plan.venue.arrow_angles() key gap {
       <Arrowhead circle={circle} angle={angle} way={way}/>
@@ -61,7 +63,7 @@ pub view CallButton(ring: Size) {
 
   <Pressable
     ring={ring}
-    class="hub hub-{ring_name(ring)} {way_shown(ring).name} part-{part_in(evening.preview, ring).name}"
+    class="hub hub-{ring_name(ring)} {way_shown(ring).name} part-{part_in(aiming.preview, ring).name}"
     class.is-advised={evening.advice?.next_call() == ring}
     transform="translate({evening.plan.hub(ring).svg()}) scale({evening.plan.venue.hub_scale})"
     aria-label="Call {ring_name(ring)}"
@@ -72,7 +74,7 @@ pub view CallButton(ring: Size) {
     <circle class="disc" r="29"/>
     <text class="letter" y="12">{ring_name(ring)}</text>
     if evening.is_dancing { <Swirl way={way_shown(ring)}/> }
-    <Tag label={words.tag(evening.game, evening.preview, ring)}/>
+    <Tag label={words.tag(evening.game, aiming.preview, ring)}/>
   </Pressable>
 }
 

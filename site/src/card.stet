@@ -1,6 +1,7 @@
 // The dance card beside the floor, which says how the dance is going.
 import icons { Icon }
 import ./address
+import ./animation
 import ./evening
 import ./figures { Figure }
 import ./guests { Couple }
@@ -40,10 +41,10 @@ pub view Couples() {
   couples = evening.game.dance.couples()
 
   <div class="couples">
-    <h3>"Side by side" <b>"{evening.joined_couples.size} of {couples.size}"</b></h3>
+    <h3>"Side by side" <b>"{animation.joined_couples.size} of {couples.size}"</b></h3>
     <ul>
       for couple in couples key couple.name {
-        <Pair couple={couple} is_together={evening.joined_couples.has(couple)}/>
+        <Pair couple={couple} is_together={animation.joined_couples.has(couple)}/>
       }
     </ul>
   </div>
@@ -63,7 +64,7 @@ view Pair(couple: Couple, is_together: Bool) {
 }
 
 pub view Message() {
-  <div class="message {evening.shown_outcome.name}" role="status">
+  <div class="message {animation.shown_outcome.name}" role="status">
     if evening.is_watching {
       <h3>"The recorded solution"</h3>
       <p>"{words.list_calls(evening.shown_solution)}. Start over to dance it yourself."</p>
@@ -71,7 +72,7 @@ pub view Message() {
       <h3>"The fiddler whispers"</h3>
       <p>{words.describe_advice(advice)}</p>
     } else {
-      match evening.shown_outcome {
+      match animation.shown_outcome {
         :dancing => <Rules/>
         :reunited => <Victory/>
         :out_of_tune => {

@@ -9,8 +9,12 @@
 // - A finger leaves the preview as it found it, since it has gone before its tap is heard. If it
 //   ended the first tap's preview, as a mouse's arrival does, the ring would be marked again by the
 //   end of the second tap, and no tap could ever call it.
-import ./evening { Aimer }
+import ./aiming { Aimer }
+import ./animation
+import ./band
+import ./evening
 import ./scorebook
+import ./showing
 import ./signs { is_pulled }
 
 // A pen previews as a finger does, but starts sooner if it hovers.
@@ -32,15 +36,15 @@ pub view Pressable(ring: Size, children: view(), ...g) {
   fn arrive(pointer: Pointer) {
     match pointer {
       :mouse => move_to(ring, pointer.aimer)
-      :hovering_pen => evening.aim_at(ring, pointer.aimer)
+      :hovering_pen => aiming.aim_at(ring, pointer.aimer)
       // It comes down as it arrives, and its preview would take the mark away before that's noted.
       :finger => return
     }
   }
 
   fn come_down(pointer: Pointer) {
-    @began_pulled = is_pulled(evening.preview, ring)
-    if pointer != :mouse { evening.aim_at(ring, pointer.aimer) }
+    @began_pulled = is_pulled(aiming.preview, ring)
+    if pointer != :mouse { aiming.aim_at(ring, pointer.aimer) }
   }
 
   // A screen reader's click may have no count, and then nothing came down before it.
@@ -57,12 +61,12 @@ pub view Pressable(ring: Size, children: view(), ...g) {
     on.pointerdown={come_down(pointer_of(event))}
     on.mousedown.prevent={}
     on.pointercancel={@began_pulled = false}
-    on.pointerleave={evening.stop_aiming_at(ring, pointer_of(event).aimer)}
+    on.pointerleave={aiming.stop_aiming_at(ring, pointer_of(event).aimer)}
     on.click={let_go(event)}
     on.focus={move_to(ring, :focus)}
     on.keydown.enter.prevent={if not event.repeat { press(ring) }}
     on.keydown.space.prevent={if not event.repeat { press(ring) }}
-    on.blur={evening.stop_aiming_at(ring, :focus)}
+    on.blur={aiming.stop_aiming_at(ring, :focus)}
     ...
   >
     children()
@@ -71,23 +75,24 @@ pub view Pressable(ring: Size, children: view(), ...g) {
 
 // The mouse or the focus ends a press's preview by arriving at a letter.
 fn move_to(ring: Size, aimer: Aimer) {
-  evening.drop_aim(:press)
-  evening.aim_at(ring, aimer)
+  aiming.drop_aim(:press)
+  aiming.aim_at(ring, aimer)
 }
 
 // Every press ends here, whether by a ring's button, its key or Redo. `Visit.press` judges it, and
 // has the claims that say how.
 pub fn press(ring: Size, began_pulled: Bool = false) {
-  match evening.press(ring, evening.preview, began_pulled) {
+  match evening.press(ring, aiming.preview, began_pulled) {
     :called(ruling) => {
-      evening.take_over()
-      evening.drop_aim(:press)
-      evening.perform(ruling)
+      showing.stop()
+      aiming.drop_aim(:press)
+      animation.show_call(ruling)
+      band.play_call(ruling)
       if evening.stars > 0 { scorebook.award(evening.listing, evening.stars) }
     }
     :only_previewed => {
-      evening.take_over()
-      evening.aim_at(ring, :press)
+      showing.stop()
+      aiming.aim_at(ring, :press)
     }
     :refused => return
   }

@@ -1,4 +1,5 @@
 // What surrounds the floor. None of it bears on the puzzle, and its pictures are in scenery.css.
+import ./animation
 import ./evening
 import ./figures { Fiddler }
 
@@ -7,12 +8,12 @@ const petal_count = 36
 pub view Scenery(children: view()) {
   <div class="stage venue-{evening.listing.venue.name}">
     <div class="backdrop">
-      <svg class.playing={not evening.is_still} viewBox="-45 -52 100 92" aria-hidden="true">
+      <svg class.playing={not animation.is_still} viewBox="-45 -52 100 92" aria-hidden="true">
         <Fiddler/>
       </svg>
     </div>
     children()
-    if evening.shown_outcome == :reunited { <Petals/> }
+    if animation.shown_outcome == :reunited { <Petals/> }
   </div>
 }
 

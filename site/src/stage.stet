@@ -1,4 +1,6 @@
 // The dance floor, with its rings and its dancers.
+import ./aiming
+import ./animation
 import ./arrows { CallButton, RingArrows, RingTrack }
 import ./evening
 import ./figures { Figure, Token }
@@ -14,20 +16,20 @@ pub view Stage() {
   plan = evening.plan
 
   <svg
-    class="floor {evening.shown_outcome.name}"
+    class="floor {animation.shown_outcome.name}"
     viewBox={plan.view_box()}
     role="group"
     aria-label="The dance floor"
   >
     for ring in 0..plan.circles.size { <RingTrack ring={ring}/> }
-    for couple in evening.joined_couples key couple.name { <Ribbon couple={couple}/> }
-    for pose in evening.poses key pose.dancer.name() { <Guest pose={pose}/> }
+    for couple in animation.joined_couples key couple.name { <Ribbon couple={couple}/> }
+    for pose in animation.poses key pose.dancer.name() { <Guest pose={pose}/> }
     for ring in 0..plan.circles.size { <RingArrows ring={ring}/> }
     for ring in 0..plan.circles.size { <CallButton ring={ring}/> }
     <g class="markers">
-      for landing in evening.landings key landing.dancer.name() { <Marker landing={landing}/> }
+      for landing in aiming.landings key landing.dancer.name() { <Marker landing={landing}/> }
     </g>
-    for pose in evening.poses key pose.dancer.name() {
+    for pose in animation.poses key pose.dancer.name() {
       if pose.is_stumbling {
         <text class="oops" x={pose.spot.x} y={pose.spot.y - 64.0}>"Oops!"</text>
       }
@@ -45,31 +47,31 @@ pub view Hint() {
 // On a phone the card's message may be off the screen, so this repeats how the dance is going.
 pub view Caption() {
   <p class="caption">
-    if evening.preview is some(ruling) {
+    if aiming.preview is some(ruling) {
       <span class.stumbles={ruling.pulled is not none}>{words.describe_ruling(ruling)}</span>
-    } else if evening.is_still and not evening.is_watching and evening.advice is none {
-      <span>{words.prompt(evening.shown_outcome)}</span>
+    } else if animation.is_still and not evening.is_watching and evening.advice is none {
+      <span>{words.prompt(animation.shown_outcome)}</span>
     }
   </p>
 }
 
 pub view Forecast() {
   <p class="forecast">
-    if evening.preview is some(ruling) {
+    if aiming.preview is some(ruling) {
       <span>{words.describe_forecast(evening.game, ruling.called.ring)}</span>
     }
   </p>
 
   // A press that moves nobody would otherwise be met with silence.
   <p class="sr-only announcement" role="status">
-    if evening.pressed_ring is some(ring) and evening.game.can_call(ring) {
+    if aiming.pressed_ring is some(ring) and evening.game.can_call(ring) {
       "{words.describe_ruling(evening.game.ruling(ring))} {words.describe_forecast(evening.game, ring)}"
     }
   </p>
 }
 
 view Guest(pose: Pose) {
-  is_happy = pose.dancer.couple() is some(couple) and evening.joined_couples.has(couple)
+  is_happy = pose.dancer.couple() is some(couple) and animation.joined_couples.has(couple)
 
   <g class="guest" data-name={pose.dancer.name()} transform="translate({pose.spot.svg()})">
     <ellipse class="shadow" cy={36.0 + hat_room} rx="25" ry="7"/>
@@ -91,7 +93,7 @@ view Marker(landing: Landing) {
 
 // A couple who are side by side hold a ribbon between them.
 view Ribbon(couple: Couple) {
-  [one, other] = evening.poses.filter(pose => pose.dancer.couple() == couple) else return
+  [one, other] = animation.poses.filter(pose => pose.dancer.couple() == couple) else return
 
   <g class="ribbon couple-{couple.name}">
     <path class="glow" d="M{one.spot.svg()} L{other.spot.svg()}"/>

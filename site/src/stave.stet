@@ -1,4 +1,5 @@
 // The tune, which has a bar for each call that may be made.
+import ./band
 import ./evening
 import ./rating { Rating }
 import ./tune { Bar }
@@ -11,7 +12,7 @@ pub view Stave() {
   <div class="tune">
     <h3>{title} <b>"{game.calls_left().with_noun("call", "calls")} left"</b></h3>
     <ol>
-      for at, bar in evening.melody key at {
+      for at, bar in band.melody key at {
         <li class.played={at < game.calls.size}>
           <Notes bar={bar}/>
           if game.calls.get(at) is some(ring) { <span class="called">{ring_name(ring)}</span> }
