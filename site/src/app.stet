@@ -1,11 +1,12 @@
 import icons { Icon }
-import router
 import widgets/tooltips
 import ./advice
+import ./arrivals
 import ./arrows
 import ./band
 import ./card
 import ./chooser { Chooser }
+import ./controls
 import ./dance { Dance }
 import ./encores
 import ./evening
@@ -26,8 +27,8 @@ with Speaker = WebAudio {}
 // none.
 claim never uses scorebook.award except [presses.press]
 claim never uses Visit.press except [presses.press]
-claim never uses presses.press except [keys.press, arrows.CallButton, evening.redo]
-claim never uses evening.redo except [keys.press, card.Controls]
+claim never uses presses.press except [keys.press, arrows.CallButton, controls.redo]
+claim never uses controls.redo except [keys.press, card.Controls]
 
 // Only Hint and Show me give away a call, since they count as help. An encore only asks the solver
 // whether it has a short cut.
@@ -37,25 +38,18 @@ claim never uses advice.advise except [Visit.ask_for_hint]
 
 // They're asked of the player's own visit, and not of a copy that would keep the help to itself.
 claim never uses Visit.ask_for_hint except [evening.ask_for_hint]
-claim never uses Visit.start_watching except [evening.show_solution]
+claim never uses Visit.start_watching except [evening.start_watching]
+claim never uses evening.ask_for_hint except [controls.ask_for_hint]
+claim never uses evening.start_watching except [controls.show_solution]
 
 // A new visit forgets any help, so one is only made with the page or at a new address.
-claim never uses Visit.new except [evening.visit, evening.follow_address]
+claim never uses Visit.new except [evening.visit, arrivals.follow_address]
 
 type Sheet = program | help
 
 var open_sheet: Sheet? = none
 
 view Page() {
-  // A new address starts a dance afresh, and its title and its calls left are at the top.
-  task scroll_to_top {
-    restart on router.url
-
-    // The router may put the page's old scroll back, as it does for Back, so this comes after it.
-    _ = await Window.next_frame()
-    for id in ["html", "card"] { Window.scroll(id, 0, 0) }
-  }
-
   <div class="page light" on.keydown={keys.press(event)}>
     <title>"{evening.listing.title} · Two Left Feet"</title>
     <Masthead/>

@@ -2,6 +2,7 @@
 import icons { Icon }
 import ./address
 import ./animation
+import ./controls
 import ./evening
 import ./figures { Figure }
 import ./guests { Couple }
@@ -106,7 +107,7 @@ view Victory() {
 
 pub view Controls() {
   <div class="controls">
-    <button disabled={evening.game.calls.is_empty()} on.click={evening.undo()}>
+    <button disabled={evening.game.calls.is_empty()} on.click={controls.undo()}>
       <Icon name={icons.undo_2}/>"Undo"
     </button>
     // Like a ring's button, this doesn't take the focus, which would end the preview that it goes
@@ -114,19 +115,19 @@ pub view Controls() {
     <button
       disabled={evening.ring_to_redo is none}
       on.mousedown.prevent={}
-      on.click={evening.redo()}
+      on.click={controls.redo()}
     >
       <Icon name={icons.redo_2}/>"Redo"
     </button>
-    <button disabled={not evening.can_start_over} on.click={evening.start_over()}>
+    <button disabled={not evening.can_start_over} on.click={controls.start_over()}>
       <Icon name={icons.skip_back}/>"Start over"
     </button>
-    <button disabled={not evening.has_best_try} on.click={evening.go_to_best_try()}>
+    <button disabled={not evening.has_best_try} on.click={controls.go_to_best_try()}>
       <Icon name={icons.bookmark}/>"Best try"
     </button>
-    <button disabled={not evening.can_hint} on.click={evening.ask_for_hint()}>
+    <button disabled={not evening.can_hint} on.click={controls.ask_for_hint()}>
       <Icon name={icons.lightbulb}/>"Hint"
     </button>
-    <button on.click={evening.show_solution()}><Icon name={icons.eye}/>"Show me"</button>
+    <button on.click={controls.show_solution()}><Icon name={icons.eye}/>"Show me"</button>
   </div>
 }

@@ -1,11 +1,9 @@
-// The dance that's under way, and all that the player can do to it.
-import router
+// The dance that's under way. No other file may hold its Visit, so they read it and change it here.
+// What else a change does to the page is in presses.stet, controls.stet and arrivals.stet.
 import ./address
-import ./aiming
-import ./animation
 import ./calls { Ruling }
-import ./presses
-import ./showing
+import ./dance { Tempo }
+import ./program { Listing }
 import ./visit { Press, Visit }
 
 pub var listing = address.listing()
@@ -30,62 +28,19 @@ pub live can_start_over = not @game.calls.is_empty() or @is_watching
 pub live has_best_try = @visit.best_try() is not none
 pub live can_hint = @visit.can_hint()
 
-task follow_address {
-  restart on router.url
-
-  @listing = address.listing()
-  @tempo = address.tempo()
+pub fn begin(take listing: Listing, tempo: Tempo) {
+  @listing = listing
+  @tempo = tempo
   @visit = Visit(@listing.dance.at(@tempo))
-  aiming.drop_missing_rings()
-  start_over()
-  router.replace(@listing.billing.address(@tempo))
 }
 
 pub fn press(ring: Size, preview: Ruling?, began_pulled: Bool) -> Press {
   @visit.press(ring, preview, began_pulled)
 }
 
-pub fn redo() {
-  if @ring_to_redo is some(ring) { presses.press(ring) }
-}
-
-pub fn undo() {
-  ruling = @visit.undo() else return
-  showing.stop()
-  aiming.drop_aim(:press)
-  animation.show_undo(ruling)
-}
-
-pub fn start_over() {
-  clear_floor()
-  @visit.start_over()
-}
-
-// This awards no stars. A winning line got its own when it was first danced, and help that has
-// been taken since can only make them fewer.
-pub fn go_to_best_try() {
-  if not @has_best_try { return }
-  clear_floor()
-  @visit.go_to_best_try()
-}
-
-// Ends whatever is being shown, before the dancers are put somewhere else at once.
-fn clear_floor() {
-  showing.stop()
-  aiming.drop_aim(:press)
-  animation.stop()
-}
-
-pub fn ask_for_hint() {
-  if not @can_hint { return }
-  showing.stop()
-  @visit.ask_for_hint()
-}
-
-pub fn show_solution() {
-  start_over()
-  @visit.start_watching()
-  showing.play()
-}
-
+pub fn undo() -> Ruling? { @visit.undo() }
+pub fn start_over() { @visit.start_over() }
+pub fn go_to_best_try() { @visit.go_to_best_try() }
+pub fn ask_for_hint() { @visit.ask_for_hint() }
+pub fn start_watching() { @visit.start_watching() }
 pub fn watch_next_call() -> Ruling? { @visit.watch_next_call() }

@@ -1,6 +1,7 @@
 // The keyboard's shortcuts.
 import widgets/shortcuts { Command }
 import ./band
+import ./controls
 import ./evening
 import ./presses
 import ./venues { ring_name }
@@ -30,11 +31,11 @@ pub fn press(key: KeyEvent) {
   chosen = @listener.press(key, @commands) else return
   match chosen {
     :call(ring) => presses.press(ring)
-    :undo => evening.undo()
-    :redo => evening.redo()
-    :start_over => if evening.can_start_over { evening.start_over() }
-    :best_try => evening.go_to_best_try()
-    :hint => evening.ask_for_hint()
+    :undo => controls.undo()
+    :redo => controls.redo()
+    :start_over => if evening.can_start_over { controls.start_over() }
+    :best_try => controls.go_to_best_try()
+    :hint => controls.ask_for_hint()
     :music => band.toggle_mute()
   }
 }

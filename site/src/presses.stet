@@ -14,8 +14,8 @@ import ./animation
 import ./band
 import ./evening
 import ./scorebook
-import ./showing
 import ./signs { is_pulled }
+import ./takeover { take_over }
 
 // A pen previews as a finger does, but starts sooner if it hovers.
 table Pointer  | aimer: Aimer {
@@ -84,14 +84,13 @@ fn move_to(ring: Size, aimer: Aimer) {
 pub fn press(ring: Size, began_pulled: Bool = false) {
   match evening.press(ring, aiming.preview, began_pulled) {
     :called(ruling) => {
-      showing.stop()
-      aiming.drop_aim(:press)
+      take_over(:press)
       animation.show_call(ruling)
       band.play_call(ruling)
       if evening.stars > 0 { scorebook.award(evening.listing, evening.stars) }
     }
     :only_previewed => {
-      showing.stop()
+      take_over(:press)
       aiming.aim_at(ring, :press)
     }
     :refused => return
