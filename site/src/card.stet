@@ -107,22 +107,18 @@ view Victory() {
 
 pub view Controls() {
   <div class="controls">
-    <button disabled={evening.game.calls.is_empty()} on.click={controls.undo()}>
+    <button disabled={not evening.can_undo} on.click={controls.undo()}>
       <Icon name={icons.undo_2}/>"Undo"
     </button>
     // Like a ring's button, this doesn't take the focus, which would end the preview that it goes
     // by.
-    <button
-      disabled={evening.ring_to_redo is none}
-      on.mousedown.prevent={}
-      on.click={controls.redo()}
-    >
+    <button disabled={not evening.can_redo} on.mousedown.prevent={} on.click={controls.redo()}>
       <Icon name={icons.redo_2}/>"Redo"
     </button>
     <button disabled={not evening.can_start_over} on.click={controls.start_over()}>
       <Icon name={icons.skip_back}/>"Start over"
     </button>
-    <button disabled={not evening.has_best_try} on.click={controls.go_to_best_try()}>
+    <button disabled={not evening.can_go_to_best_try} on.click={controls.go_to_best_try()}>
       <Icon name={icons.bookmark}/>"Best try"
     </button>
     <button disabled={not evening.can_hint} on.click={controls.ask_for_hint()}>

@@ -1,4 +1,5 @@
-// What the card's six buttons do, and their keys.
+// What the card's six buttons do, and their keys. A disabled button's key comes here too, so each
+// asks the visit first, and goes no further if that refuses.
 import ./animation
 import ./evening
 import ./presses
@@ -17,22 +18,17 @@ pub fn redo() {
 }
 
 pub fn start_over() {
-  evening.start_over()
-  take_over(:start_over)
+  if evening.start_over() { take_over(:start_over) }
 }
 
 // This awards no stars. A winning line got its own when it was first danced, and help that has
 // been taken since can only make them fewer.
 pub fn go_to_best_try() {
-  if not evening.has_best_try { return }
-  evening.go_to_best_try()
-  take_over(:best_try)
+  if evening.go_to_best_try() { take_over(:best_try) }
 }
 
 pub fn ask_for_hint() {
-  if not evening.can_hint { return }
-  evening.ask_for_hint()
-  take_over(:hint)
+  if evening.ask_for_hint() { take_over(:hint) }
 }
 
 pub fn show_solution() {

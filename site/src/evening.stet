@@ -24,8 +24,11 @@ pub live entries =
 
 pub live ring_to_redo = @visit.notebook.next_ring(@game.calls)
 pub live stars = @visit.stars()
-pub live can_start_over = not @game.calls.is_empty() or @is_watching
-pub live has_best_try = @visit.best_try() is not none
+
+pub live can_undo = @visit.can_undo()
+pub live can_redo = @ring_to_redo is not none
+pub live can_start_over = @visit.can_start_over()
+pub live can_go_to_best_try = @visit.can_go_to_best_try()
 pub live can_hint = @visit.can_hint()
 
 pub fn begin(take listing: Listing, tempo: Tempo) {
@@ -39,8 +42,8 @@ pub fn press(ring: Size, preview: Ruling?, began_pulled: Bool) -> Press {
 }
 
 pub fn undo() -> Ruling? { @visit.undo() }
-pub fn start_over() { @visit.start_over() }
-pub fn go_to_best_try() { @visit.go_to_best_try() }
-pub fn ask_for_hint() { @visit.ask_for_hint() }
+pub fn start_over() -> Bool { @visit.start_over() }
+pub fn go_to_best_try() -> Bool { @visit.go_to_best_try() }
+pub fn ask_for_hint() -> Bool { @visit.ask_for_hint() }
 pub fn start_watching() { @visit.start_watching() }
 pub fn watch_next_call() -> Ruling? { @visit.watch_next_call() }

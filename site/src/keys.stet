@@ -33,7 +33,7 @@ pub fn press(key: KeyEvent) {
     :call(ring) => presses.press(ring)
     :undo => controls.undo()
     :redo => controls.redo()
-    :start_over => if evening.can_start_over { controls.start_over() }
+    :start_over => controls.start_over()
     :best_try => controls.go_to_best_try()
     :hint => controls.ask_for_hint()
     :music => band.toggle_mute()

@@ -109,7 +109,12 @@ pub fn Visit.press(edit self, ring: Size, preview: Ruling?, began_pulled: Bool) 
   :called(ruling)
 }
 
+// A `can_…` method says whether a button is enabled. If it isn't, that button's own method changes
+// nothing, and returns none or false.
+pub fn Visit.can_undo(self) -> Bool { not @game.calls.is_empty() }
+
 pub fn Visit.undo(edit self) -> Ruling? {
+  claim (result is not none) == old @can_undo()
   claim (result is none) == (old @game.calls).is_empty()
   claim match result {
     some(ruling) => @game.calls == (old @game.calls)[..(old @game.calls).size - 1]
@@ -125,7 +130,19 @@ pub fn Visit.undo(edit self) -> Ruling? {
   ruling
 }
 
-pub fn Visit.start_over(edit self) {
+pub fn Visit.can_start_over(self) -> Bool { not @game.calls.is_empty() or @is_watching }
+
+pub fn Visit.start_over(edit self) -> Bool {
+  claim result == old @can_start_over()
+  claim @game.calls.is_empty() and not @is_watching
+  claim if result { @advice is none } else { identical(self, old self) }
+
+  if not @can_start_over() { return false }
+  @go_to_start()
+  true
+}
+
+fn Visit.go_to_start(edit self) {
   claim @game.calls.is_empty() and @advice is none and not @is_watching
 
   @game = Game(@game.dance)
@@ -134,14 +151,17 @@ pub fn Visit.start_over(edit self) {
 }
 
 // The line that Best try would go to, unless it's disabled.
-pub fn Visit.best_try(self) -> List<Size>? {
+fn Visit.best_try(self) -> List<Size>? {
   claim result == if @notebook.best_line() == @game.calls { none } else { @notebook.best_line() }
 
   line = try @notebook.best_line()
   if line == @game.calls { none } else { line }
 }
 
-pub fn Visit.go_to_best_try(edit self) {
+pub fn Visit.can_go_to_best_try(self) -> Bool { @best_try() is not none }
+
+pub fn Visit.go_to_best_try(edit self) -> Bool {
+  claim result == old @can_go_to_best_try()
   claim match (old self).best_try() {
     some(line) => @game.calls == line and @advice is none and not @is_watching
     none => identical(self, old self)
@@ -151,15 +171,17 @@ pub fn Visit.go_to_best_try(edit self) {
   claim identical(self, old self) or (old @notebook).has(@game.calls)
   claim every line: List<Size> { @notebook.has(line) == (old @notebook).has(line) }
 
-  line = @best_try() else return
-  @start_over()
+  line = @best_try() else return false
+  @go_to_start()
   @game = Game.after(@game.dance, line)
   @notebook.write(@game)
+  true
 }
 
 pub fn Visit.can_hint(self) -> Bool { @game.outcome() != :reunited }
 
-pub fn Visit.ask_for_hint(edit self) {
+pub fn Visit.ask_for_hint(edit self) -> Bool {
+  claim result == old @can_hint()
   claim identical(@game, old @game)
   claim if @game.outcome() == :reunited {
     identical(self, old self)
@@ -167,16 +189,17 @@ pub fn Visit.ask_for_hint(edit self) {
     @advice is not none and not @is_watching
   }
 
-  if not @can_hint() { return }
+  if not @can_hint() { return false }
   @advice = advise(@game)
   @was_helped = true
   @is_watching = false
+  true
 }
 
 pub fn Visit.start_watching(edit self) {
   claim @is_watching and @game.calls.is_empty() and @advice is none
 
-  @start_over()
+  @go_to_start()
   @was_helped = true
   @is_watching = true
 }
