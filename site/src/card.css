@@ -28,15 +28,3 @@
 .controls { display: grid; grid-template-columns: repeat(3, 1fr); gap: 0.4rem }
 .controls button { gap: 0.3rem; height: 2.3rem; min-height: 0; padding: 0; font-size: 0.85rem; border: 1px solid #c9b58e; background: #fffaf0 }
 .controls button:hover:enabled { background: #fff }
-
-/* Under the floor there's only room for one row of buttons. */
-@media (min-width: 375px) and (max-width: 860px) and (min-height: 480px) {
-  .heading h2 { font-size: 1.6rem }
-  .controls { grid-template-columns: repeat(6, auto); gap: 0.25rem }
-  .controls button { flex-direction: column; gap: 0.1rem; min-width: 3rem; height: 3.2rem; font-size: 0.78rem }
-}
-
-/* On a phone on its side, the card is too narrow for both an icon and its words. */
-@media (min-width: 568px) and (max-width: 860px) and (max-height: 479px) {
-  .controls :global(svg) { display: none }
-}

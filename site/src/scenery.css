@@ -1,8 +1,6 @@
 .stage {
   position: relative;
-  grid-area: 1 / 1;
   display: grid;
-  grid-template-rows: clamp(2.75rem, 14%, 8rem) minmax(0, 1fr) auto auto;
   grid-template-columns: minmax(0, 1fr);
   min-height: 0;
   overflow: hidden;
@@ -50,12 +48,3 @@
 }
 @keyframes fall { to { top: 105%; translate: 3rem; rotate: 1 1 1 900deg } }
 @keyframes bowing { to { translate: 5px -11px } }
-
-@media (max-width: 567px), (max-width: 860px) and (min-height: 480px) {
-  .stage { grid-template-rows: 2.75rem minmax(0, 1fr) auto auto; height: min(100vw + 5rem, 58dvh); min-height: 21rem; border-radius: 0 }
-}
-
-@media (min-width: 568px) and (max-height: 479px) {
-  .stage { grid-template-rows: minmax(0, 1fr) auto auto }
-  .backdrop { display: none }
-}

@@ -9,15 +9,14 @@
 .forecast span { padding-block: 0.1rem }
 .caption .stumbles { color: #ffb095 }
 
-/* A hint lies over the backdrop, so it moves nothing, and it stays in view as the page scrolls. */
+/* layouts.css gives a hint its place, and this keeps it in view as the page scrolls. */
 .hint {
   position: sticky;
   inset-block: 0;
   z-index: 1;
-  grid-area: 1 / 1;
   display: grid;
   place-items: center;
-  height: 2.75rem;
+  height: var(--hint-height);
   margin: 0;
   padding: 0 0.5rem;
   font-size: 0.93rem;
@@ -39,18 +38,3 @@
 }
 @keyframes wobble { from { rotate: -4deg } to { rotate: 4deg } }
 @keyframes jump { to { translate: 0 -14px } }
-
-@media (max-height: 479px) {
-  .caption { height: 2.6rem; font-size: 0.8rem }
-  .forecast { height: 1.4rem; font-size: 0.8rem }
-}
-
-/* Here it's in a column with the stage, and gives back its own height and the gap. */
-@media (max-width: 567px), (max-width: 860px) and (min-height: 480px) {
-  .hint { margin-bottom: calc(-2.75rem - 0.6rem) }
-}
-
-/* A phone on its side has no backdrop, so there it takes the place of the page's title. */
-@media (min-width: 568px) and (max-height: 479px) {
-  .hint { margin-top: calc(-2.75rem - 2px); padding: 0; background: var(--night); font-size: 0.85rem }
-}

@@ -21,8 +21,3 @@ li svg { display: block; width: 100%; height: 2.8rem; overflow: visible }
 }
 
 .par { display: flex; align-items: center; gap: 0.4rem; margin: 0.2rem 0 0; color: #6d5a3c; font-size: 0.85rem }
-
-@media (max-width: 860px), (max-height: 479px) {
-  ol { grid-template-columns: none; grid-auto-flow: column; grid-auto-columns: minmax(0, 4rem) }
-  li svg { height: 2.3rem }
-}
