@@ -1,6 +1,5 @@
 import test_tabs { open_tab }
-import ./onlooker { Silence }
-import ./speaker { Speaker }
+import ./speaker { Silence, Speaker }
 
 with test_tabs, Speaker = Silence {}
 

@@ -1,5 +1,5 @@
 import ./dance { Dance }
-import ./samples { clover, lineup }
+import ./test_helpers/samples { clover, lineup }
 
 fn game_after(bars: Size, calls: [Size]) -> Game {
   var game = Game(Dance.checked(clover(), lineup("01S3s5!"), bars, [0]) else panic("refused"))

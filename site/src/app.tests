@@ -1,6 +1,8 @@
 import test_tabs { BoundingBox, css, open_blank_tab, open_tab, wait }
-import ./onlooker { Silence, arrows, dance_through, spot_of, standing }
-import ./screens { Screen, is_inside, open_either_way }
+import ./speaker { Silence, Speaker }
+import ./test_helpers/onlooker { arrows, spot_of, standing }
+import ./test_helpers/player { dance_through }
+import ./test_helpers/screens { Screen, is_inside, open_either_way }
 
 with test_tabs, Speaker = Silence {}
 

@@ -1,8 +1,8 @@
 // What's in view as a dance begins.
 import test_tabs { BoundingBox, BrowserTab, css, wait }
-import ./onlooker { Silence, press_keys }
-import ./screens { Screen, scroll_card }
-import ./speaker { Speaker }
+import ./speaker { Silence, Speaker }
+import ./test_helpers/player { press_keys }
+import ./test_helpers/screens { Screen, scroll_card }
 
 with test_tabs, Speaker = Silence {}
 

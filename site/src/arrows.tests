@@ -1,10 +1,9 @@
 import test_tabs { BrowserTab, css, open_tab }
 import ./geometry { Point }
-import ./onlooker {
-  Silence, arrowheads, arrows, dance_through, marked, numbers_in, standing, swirl,
-}
 import ./program { listings }
-import ./speaker { Speaker }
+import ./speaker { Silence, Speaker }
+import ./test_helpers/onlooker { arrowheads, arrows, marked, numbers_in, standing, swirl }
+import ./test_helpers/player { dance_through }
 import ./venues { Venue }
 
 with test_tabs, Speaker = Silence {}

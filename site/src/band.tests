@@ -1,5 +1,6 @@
 import test_tabs { open_tab, role }
-import ./onlooker { Silence, dance_through }
+import ./speaker { Silence, Speaker }
+import ./test_helpers/player { dance_through }
 import ./tune { compose }
 
 fn fiddled() -> List<F64> {

@@ -1,8 +1,9 @@
 // Brisk tunes as the player meets them.
 import test_tabs { BrowserTab, css, open_tab, wait }
-import ./onlooker { Silence, press_keys, row, standing, tune }
-import ./screens { open_either_way }
-import ./speaker { Speaker }
+import ./speaker { Silence, Speaker }
+import ./test_helpers/onlooker { row, standing, tune }
+import ./test_helpers/player { press_keys }
+import ./test_helpers/screens { open_either_way }
 
 with test_tabs, Speaker = Silence {}
 

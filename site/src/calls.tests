@@ -1,4 +1,4 @@
-import ./samples { clover, lineup }
+import ./test_helpers/samples { clover, lineup }
 
 test "a ring without the clumsy guest steps clockwise, alone" {
   expect after_call(clover(), lineup("0123!56"), 0) == lineup("3012!56")

@@ -1,6 +1,7 @@
 import test_tabs { css, open_tab, wait }
-import ./onlooker { Silence, arrows, dance_through, standing }
-import ./speaker { Speaker }
+import ./speaker { Silence, Speaker }
+import ./test_helpers/onlooker { arrows, standing }
+import ./test_helpers/player { dance_through }
 
 with test_tabs, Speaker = Silence {}
 

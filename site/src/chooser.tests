@@ -1,7 +1,8 @@
 import test_tabs { BrowserTab, css, open_tab, wait }
 import ./encores { encore }
-import ./onlooker { Silence, dance_through, standing }
-import ./speaker { Speaker }
+import ./speaker { Silence, Speaker }
+import ./test_helpers/onlooker { standing }
+import ./test_helpers/player { dance_through }
 import ./venues { ring_name }
 
 with test_tabs, Speaker = Silence {}

@@ -1,4 +1,4 @@
-import ./samples { clover, lineup }
+import ./test_helpers/samples { clover, lineup }
 
 test "a couple are side by side in either order, and across a ring's last and first places" {
   letters = each("Ss!3456", "sS!3456", "S1!s456", "s1!S456", "0s!345S")

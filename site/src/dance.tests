@@ -1,4 +1,4 @@
-import ./samples { clover, lineup }
+import ./test_helpers/samples { clover, lineup }
 
 test "a dance is made when its solution works and fits the tune" {
   dance = Dance.checked(clover(), lineup("01S3s5!"), 1, [0]) else panic("it was refused")

@@ -1,6 +1,7 @@
 import test_tabs { css, open_tab, wait }
-import ./onlooker { Silence, dance_through, press_keys, standing }
-import ./speaker { Speaker }
+import ./speaker { Silence, Speaker }
+import ./test_helpers/onlooker { standing }
+import ./test_helpers/player { dance_through, press_keys }
 
 with test_tabs, Speaker = Silence {}
 

@@ -1,6 +1,7 @@
 import test_tabs { BrowserTab, css, open_tab }
-import ./onlooker { Silence, dance_through, spot_of }
-import ./speaker { Speaker }
+import ./speaker { Silence, Speaker }
+import ./test_helpers/onlooker { spot_of }
+import ./test_helpers/player { dance_through }
 
 with test_tabs, Speaker = Silence {}
 

@@ -1,8 +1,8 @@
 // What the page shows of where a previewed call would lead.
 import test_tabs { BrowserTab, css, open_tab, wait }
-import ./onlooker { Silence, marked, standing }
-import ./screens { open_either_way }
-import ./speaker { Speaker }
+import ./speaker { Silence, Speaker }
+import ./test_helpers/onlooker { marked, standing }
+import ./test_helpers/screens { open_either_way }
 
 with test_tabs, Speaker = Silence {}
 

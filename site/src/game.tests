@@ -1,4 +1,4 @@
-import ./samples { clover, lineup }
+import ./test_helpers/samples { clover, lineup }
 
 fn new_game(bars: Size) -> Game {
   Game(Dance.checked(clover(), lineup("01S3s5!"), bars, [0]) else panic("it was refused"))

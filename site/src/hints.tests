@@ -1,8 +1,9 @@
 // Whether a hint can be read as soon as it's asked for.
 import test_tabs { BoundingBox, BrowserTab, css, open_tab }
-import ./onlooker { Silence, dance_through, marked, press_keys }
-import ./screens { Screen, is_inside, scroll_card }
-import ./speaker { Speaker }
+import ./speaker { Silence, Speaker }
+import ./test_helpers/onlooker { marked }
+import ./test_helpers/player { dance_through, press_keys }
+import ./test_helpers/screens { Screen, is_inside, scroll_card }
 
 with test_tabs, Speaker = Silence {}
 

@@ -1,8 +1,8 @@
 import test_tabs { BrowserTab, css, open_tab, wait }
 import ./encores { encore }
-import ./onlooker { Silence, standing }
-import ./speaker { Speaker }
 import ./program
+import ./speaker { Silence, Speaker }
+import ./test_helpers/onlooker { standing }
 
 with test_tabs, Speaker = Silence {}
 

@@ -1,4 +1,4 @@
-import ./jottings { Jotting, Jottings }
+import ./test_models/jottings { Jotting, Jottings }
 import ./program { listings }
 import ./words
 

@@ -1,8 +1,8 @@
 // What a press of a ring does, which depends on how that ring is drawn.
 import test_tabs { BrowserTab, becomes_true, css, open_tab, wait }
-import ./onlooker { Silence, arrows, standing, swirl, tune }
-import ./screens { open_touch_screen }
-import ./speaker { Speaker }
+import ./speaker { Silence, Speaker }
+import ./test_helpers/onlooker { arrows, standing, swirl, tune }
+import ./test_helpers/screens { open_touch_screen }
 import ./venues { ring_name }
 
 with test_tabs, Speaker = Silence {}

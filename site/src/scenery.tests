@@ -1,6 +1,7 @@
 import test_tabs { css, open_tab }
-import ./onlooker { Silence, dance_through, row }
-import ./speaker { Speaker }
+import ./speaker { Silence, Speaker }
+import ./test_helpers/onlooker { row }
+import ./test_helpers/player { dance_through }
 
 with test_tabs, Speaker = Silence {}
 

@@ -1,6 +1,6 @@
 import test_tabs { BrowserTab, css, open_blank_tab, open_tab }
-import ./onlooker { Silence, dance_through }
-import ./speaker { Speaker }
+import ./speaker { Silence, Speaker }
+import ./test_helpers/player { dance_through }
 import ./venues { ring_name }
 
 with test_tabs, Speaker = Silence {}

@@ -1,4 +1,4 @@
-import ./samples { clover, lineup }
+import ./test_helpers/samples { clover, lineup }
 
 test "the search finds the shortest way, and none beyond its limit" {
   expect shortest_way(clover(), lineup("0Ss345!"), 3) == some([])

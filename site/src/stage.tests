@@ -1,6 +1,6 @@
 import test_tabs { css, open_tab, wait }
-import ./onlooker { Silence, dance_through }
-import ./speaker { Speaker }
+import ./speaker { Silence, Speaker }
+import ./test_helpers/player { dance_through }
 
 with test_tabs, Speaker = Silence {}
 

@@ -1,7 +1,8 @@
 // The notebook as the player meets it.
-import test_tabs { BrowserTab, css, open_blank_tab, open_tab, wait }
-import ./onlooker { Silence, press_keys, row, standing, tune }
-import ./speaker { Speaker }
+import test_tabs { css, open_blank_tab, open_tab, wait }
+import ./speaker { Silence, Speaker }
+import ./test_helpers/onlooker { row, standing, tune }
+import ./test_helpers/player { press_keys }
 
 with test_tabs, Speaker = Silence {}
 

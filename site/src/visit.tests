@@ -1,10 +1,10 @@
 // Plays the page at random beside a plain model of README.md's rules. The model takes the floors
 // and the starts from the program, and shares no other code with the game.
 import test_tabs { BrowserTab, css, open_tab, wait }
-import ./jottings { Jotting, Jottings }
-import ./onlooker { Silence, standing }
 import ./program { Listing, listings }
-import ./speaker { Speaker }
+import ./speaker { Silence, Speaker }
+import ./test_helpers/onlooker { standing }
+import ./test_models/jottings { Jotting, Jottings }
 
 with test_tabs, Speaker = Silence {}
 

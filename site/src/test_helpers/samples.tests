@@ -1,6 +1,6 @@
 // A small floor on which the tests' answers can be worked out by hand.
-import ./floor { Floor, Ring }
-import ./guests { Dancer }
+import ../floor { Floor, Ring }
+import ../guests { Dancer }
 
 // Place 0 is in all three rings, and places 1, 3 and 5 are each in two.
 pub fn clover() -> Floor {

@@ -1,26 +1,9 @@
 // Helpers that read the picture back, as someone who's looking at it would.
 import math { tau }
-import test_tabs { BrowserTab, css, wait }
-import ./geometry { Point }
-import ./guests { Couple }
-import ./speaker { Speaker, Tone }
-import ./venues { Venue }
-
-// Makes calls such as "ABB", and waits for the dancers after each.
-pub fn dance_through(tab: BrowserTab, calls: Str) {
-  for ring in calls.chars {
-    tab.click("Call {ring}")
-    wait(1300ms)
-  }
-}
-
-// Presses keys such as "abz", and waits for the dancers after each.
-pub fn press_keys(tab: BrowserTab, keys: Str) {
-  for key in keys.chars {
-    tab.press("{key}")
-    wait(1300ms)
-  }
-}
+import test_tabs { BrowserTab, css }
+import ../geometry { Point }
+import ../guests { Couple }
+import ../venues { Venue }
 
 pub fn row(tab: BrowserTab) -> Text { tab.texts(css(".from-here li")).join(", ") }
 
@@ -156,11 +139,4 @@ pub fn swirl(tab: BrowserTab, ring: Str) -> Text {
     Point { x: middle.x * across, y: middle.y * down },
     Point { x: ahead.x * across, y: ahead.y * down },
   )
-}
-
-// Lets a test run in the simulated browser, which has no sound.
-pub data Silence {}
-
-pub Silence is Speaker {
-  fn play(self, _tone: Tone) {}
 }
