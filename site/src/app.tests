@@ -1,8 +1,8 @@
-import test_tabs { BoundingBox, css, open_blank_tab, open_tab, wait }
+import test_tabs { css, open_tab, wait }
 import ./speaker { Silence, Speaker }
-import ./test_helpers/onlooker { arrows, spot_of, standing }
+import ./test_helpers/onlooker { arrows, caption, spot_of, standing, tag, tune }
 import ./test_helpers/player { dance_through }
-import ./test_helpers/screens { Screen, is_inside, open_either_way }
+import ./test_helpers/screens { Screen, is_inside, open_either_way, touch_screen }
 
 with test_tabs, Speaker = Silence {}
 
@@ -21,7 +21,7 @@ test "a call turns its ring clockwise, or with Barnaby turns two rings back" {
 test "the arrows show each call before it's made" {
   tab = open_tab("/")
   expect arrows(tab, "A") == "clockwise" and arrows(tab, "B") == "anticlockwise"
-  expect tab.texts(css(".hub-B .pull")) == ["pulls A"] and tab.count(css(".pull")) == 1
+  expect tag(tab, "B") == "pulls A" and tab.count(css(".pull")) == 1
 
   tab.hover("Call B")
   expect arrows(tab, "A") == "anticlockwise" and arrows(tab, "B") == "anticlockwise"
@@ -106,9 +106,7 @@ test "a screen reader is told which way a ring's own call goes, while a call can
 
 test "a tap makes its call, and leaves no preview behind" {
   set_time_limit(60s)
-  tab = open_blank_tab()
-  tab.add_touch_screen()
-  tab.visit("/")
+  tab = touch_screen.open("/")
   tab.tap("Call A")
   wait(1s)
   expect standing(tab, :yard) == ". Ada . . . . . . Barnaby Ned"
@@ -147,7 +145,7 @@ test "on a small phone on its side, each call of the longest tune stays in its o
   set_time_limit(60s)
   tab = Screen { width: 568, height: 320, has_touch: true }.open("/?dance=16")
   for _ in 0..10 { tab.press("b") }
-  expect tab.count(css(".tune .called")) == 10 and not tab.overflows_horizontally(css(".tune li"))
+  expect tune(tab).size == 10 and not tab.overflows_horizontally(css(".tune li"))
 }
 
 test "a window that's both narrow and short isn't cut off at the side" {
@@ -163,7 +161,7 @@ test "nothing that's needed for play is cut off, in a window of any shape" {
   // These have the longest tune and the widest floor, and Barnaby's call has the longest caption.
   tab = open_either_way(each("/?dance=16", "/?dance=20"))
   tab.focus("Call B")
-  expect tab.has_text(css(".caption"), "Barnaby!")
+  expect caption(tab).contains("Barnaby!")
 
   // The sizes include those on each side of where the layout changes.
   for width in [320, 375, 480, 567, 568, 667, 860, 861, 1280] {
@@ -201,7 +199,7 @@ test "the floor, the row and all six buttons are in view together, and stay wher
   tab.set_reduced_motion(true)
   (width, height) = each((1280, 800), (390, 800))
   tab.resize(width, height)
-  window = BoundingBox { x: 0.0, y: 0.0, width: F64(width), height: F64(height) }
+  window = Screen { width, height }.box()
   parts = tab.bounding_boxes(css(".floor, .from-here, .controls button"))
   expect parts.size == 8 and parts.all(part => is_inside(part, window))
   expect tab.bounding_boxes(css(".from-here li")).size >= 2
@@ -218,7 +216,7 @@ test "on a phone, a win scrolls to its button, but not so far as to lose the row
   tab = open_either_way("/?dance={number}")
   tab.set_reduced_motion(true)
   tab.resize(390, 800)
-  window = BoundingBox { x: 0.0, y: 0.0, width: 390.0, height: 800.0 }
+  window = Screen { width: 390, height: 800 }.box()
   for key in keys.chars { tab.press("{key}") }
   expect is_inside(tab.bounding_box(css(".message .button")), window)
   tab.press("r")

@@ -1,7 +1,7 @@
 // What's in view as a dance begins.
 import test_tabs { BoundingBox, BrowserTab, css, wait }
 import ./speaker { Silence, Speaker }
-import ./test_helpers/player { press_keys }
+import ./test_helpers/player { press_keys, turn_switch }
 import ./test_helpers/screens { Screen, scroll_card }
 
 with test_tabs, Speaker = Silence {}
@@ -26,7 +26,7 @@ test "the switch and Back bring the top of a scrolled card into view" {
   tab = screen.open("/?dance=2")
   scroll_card(tab, 2000.0)
   expect not screen.shows(tab, "4 calls left")
-  for label in ["Program", "Brisk tunes", "Close"] { tab.click(label) }
+  turn_switch(tab)
   expect ["Enter Barnaby", "The brisk tune", "3 calls left"].all(words => screen.shows(tab, words))
 
   scroll_card(tab, 2000.0)

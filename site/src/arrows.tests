@@ -2,7 +2,9 @@ import test_tabs { BrowserTab, css, open_tab }
 import ./geometry { Point }
 import ./program { listings }
 import ./speaker { Silence, Speaker }
-import ./test_helpers/onlooker { arrowheads, arrows, marked, numbers_in, standing, swirl }
+import ./test_helpers/onlooker {
+  arrowheads, arrows, caption, marked, numbers_in, standing, swirl, tag,
+}
 import ./test_helpers/player { dance_through }
 import ./venues { Venue }
 
@@ -37,8 +39,7 @@ fn check_call(tab: BrowserTab, venue: Venue, ring: Size) {
   way = arrows(tab, letter)
   expect way == (if has_barnaby { "anticlockwise" } else { "clockwise" })
   expect swirl(tab, letter) == way
-  expect tab.texts(css(".hub-{letter} .pull")).join("")
-    == (if has_barnaby { "pulls {next_letter}" } else { "" })
+  expect tag(tab, letter) == (if has_barnaby { "pulls {next_letter}" } else { "" })
 
   // A screen reader is told what the arrows show at rest, whatever is previewed.
   expect spoken(tab, letter).starts_with("Ring {letter} goes {way}")
@@ -47,18 +48,17 @@ fn check_call(tab: BrowserTab, venue: Venue, ring: Size) {
   expect (spoken(tab, letter), spoken(tab, next_letter)) == at_rest
 
   expect arrowheads(tab, letter) == List.filled(venue.ring_size, way) and swirl(tab, letter) == way
-  expect tab.texts(css(".caption")) == [
-    if has_barnaby {
+  expect caption(tab)
+    == if has_barnaby {
       "Barnaby! {letter} steps anticlockwise, then pulls {next_letter} anticlockwise."
     } else {
       "{letter} steps clockwise."
-    },
-  ]
+    }
 
   var foretold = stepped(before, rings[ring].places, way)
   expect tab.count(css(".ring.part-pulled")) == (if has_barnaby { 1 } else { 0 })
   if has_barnaby {
-    expect tab.texts(css(".hub-{next_letter} .pull")) == ["pulled"]
+    expect tag(tab, next_letter) == "pulled"
     expect arrowheads(tab, next_letter) == List.filled(venue.ring_size, way)
     expect swirl(tab, next_letter) == "anticlockwise"
     foretold = stepped(foretold, rings[next].places, "anticlockwise")

@@ -1,8 +1,8 @@
 // Brisk tunes as the player meets them.
 import test_tabs { BrowserTab, css, open_tab, wait }
 import ./speaker { Silence, Speaker }
-import ./test_helpers/onlooker { row, standing, tune }
-import ./test_helpers/player { press_keys }
+import ./test_helpers/onlooker { from_here, standing, stars_shown, tune }
+import ./test_helpers/player { press_keys, turn_switch }
 import ./test_helpers/screens { open_either_way }
 
 with test_tabs, Speaker = Silence {}
@@ -13,8 +13,6 @@ fn heading(tab: BrowserTab) -> Text {
   title = tab.texts(css(".tune h3"))[0].strip_suffix(left) else panic("the count isn't last")
   "{title.trim()}: {left}"
 }
-
-fn stars(tab: BrowserTab) -> Int { tab.count(css(".message .earned")) }
 
 test "a brisk tune ends before a win that the usual one has time for" {
   tab = open_tab("/?dance=1&tune=brisk")
@@ -28,14 +26,14 @@ test "a brisk tune ends before a win that the usual one has time for" {
 
   tab.visit("/?dance=1")
   press_keys(tab, "abbb")
-  expect stars(tab) == 2
+  expect stars_shown(tab) == 2
 }
 
 test "a longer win to a brisk tune earns two stars" {
   tab = open_tab("/?dance=3&tune=brisk")
   expect heading(tab) == "The brisk tune: 4 calls left"
   press_keys(tab, "abab")
-  expect stars(tab) == 2 and tab.is_visible("That took 4 calls. It can be done in 3.")
+  expect stars_shown(tab) == 2 and tab.is_visible("That took 4 calls. It can be done in 3.")
 }
 
 test "a hint goes by the tune that's being danced to" {
@@ -54,11 +52,11 @@ test "a line that uses up a brisk tune is a dead end" {
   press_keys(tab, "acddac")
   expect tab.is_visible("The tune is over")
   press_keys(tab, "z")
-  expect row(tab) == "A untried, B untried, C dead end, D untried"
+  expect from_here(tab) == "A untried, B untried, C dead end, D untried"
   press_keys(tab, "b")
   expect tab.is_visible("Reunited!")
   press_keys(tab, "z")
-  expect row(tab) == "A untried, B won in 6, C dead end, D untried"
+  expect from_here(tab) == "A untried, B won in 6, C dead end, D untried"
 }
 
 test "dances 16 and 24 keep just enough calls for a win, and for Show me" {
@@ -67,7 +65,7 @@ test "dances 16 and 24 keep just enough calls for a win, and for Show me" {
   tab.set_frame_rate(4)
   expect heading(tab) == "The brisk tune: {solution.size} calls left"
   press_keys(tab, solution.lower_ascii())
-  expect stars(tab) == 3
+  expect stars_shown(tab) == 3
   tab.click("Show me")
   wait(20s)
   expect tune(tab) == solution and heading(tab) == "The brisk tune: 0 calls left"
@@ -115,15 +113,11 @@ test "the Program's dances and encores, and Encore!, keep the tune brisk" {
   expect is_at_brisk_encore(tab)
 }
 
-fn turn_switch(tab: BrowserTab) {
-  for label in ["Program", "Brisk tunes", "Close"] { tab.click(label) }
-}
-
 test "a brisk win leads to a brisk dance, and its stars stay when the switch is turned off" {
   tab = open_tab("/?dance=8&tune=brisk")
   expect heading(tab) == "The brisk tune: 5 calls left"
   press_keys(tab, "cccab")
-  expect stars(tab) == 3 and heading(tab) == "The brisk tune: 0 calls left"
+  expect stars_shown(tab) == 3 and heading(tab) == "The brisk tune: 0 calls left"
   tab.click("Next dance")
   expect tab.address() == "/?dance=9&tune=brisk" and heading(tab) == "The brisk tune: 3 calls left"
   tab.click("Program")
@@ -143,10 +137,10 @@ test "the switch leaves the Program open, and starts afresh with no notebook or 
   expect tab.is_visible("The program") and tab.address() == "/?dance=12&tune=brisk"
   tab.click("Close")
   expect standing(tab, :kitchen) == start and heading(tab) == "The brisk tune: 5 calls left"
-  expect row(tab) == "A untried, B untried, C untried, D untried"
+  expect from_here(tab) == "A untried, B untried, C untried, D untried"
   expect not tab.is_visible("The fiddler whispers")
   press_keys(tab, "dcdda")
-  expect stars(tab) == 3
+  expect stars_shown(tab) == 3
 }
 
 test "the switch stops Show me, in a dance or an encore" {

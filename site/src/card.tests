@@ -1,6 +1,6 @@
 import test_tabs { css, open_tab, wait }
 import ./speaker { Silence, Speaker }
-import ./test_helpers/onlooker { arrows, standing }
+import ./test_helpers/onlooker { arrows, standing, stars_shown }
 import ./test_helpers/player { dance_through }
 
 with test_tabs, Speaker = Silence {}
@@ -93,5 +93,5 @@ test "when the tune is over, nothing on the page gives the solution, and three s
 
   tab.click("Start over")
   dance_through(tab, "AA")
-  expect tab.count(css(".message .earned")) == 3
+  expect stars_shown(tab) == 3
 }

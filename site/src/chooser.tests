@@ -1,8 +1,8 @@
 import test_tabs { BrowserTab, css, open_tab, wait }
 import ./encores { encore }
 import ./speaker { Silence, Speaker }
-import ./test_helpers/onlooker { standing }
-import ./test_helpers/player { dance_through }
+import ./test_helpers/onlooker { standing, stars_shown }
+import ./test_helpers/player { choose_dance, dance_through }
 import ./venues { ring_name }
 
 with test_tabs, Speaker = Silence {}
@@ -15,7 +15,7 @@ test "a win in the fewest calls earns three stars, which last, and leads to the 
   tab = open_tab("/")
   dance_through(tab, "AA")
   expect tab.is_visible("That took 2 calls, and it can’t be done in fewer.")
-  expect tab.count(css(".message .earned")) == 3 and tab.is_focused("Next dance")
+  expect stars_shown(tab) == 3 and tab.is_focused("Next dance")
   tab.click("Next dance")
   expect tab.is_visible("No. 2 · The Inn Yard") and tab.is_visible("4 calls left")
   expect standing(tab, :yard) == ". Ned . . Ada . . Barnaby . ."
@@ -30,7 +30,7 @@ test "a longer win earns two stars, and doesn't replace a better one" {
   tab = open_tab("/?dance=9")
   dance_through(tab, "BCD")
   expect tab.is_visible("That took 3 calls. It can be done in 2.")
-  expect tab.count(css(".message .earned")) == 2
+  expect stars_shown(tab) == 2
   for calls in ["AB", "BCD"] {
     tab.click("Start over")
     dance_through(tab, calls)
@@ -55,8 +55,7 @@ test "two tabs both keep their stars" {
 test "choosing a smaller floor in the middle of a step starts it cleanly, and Back returns" {
   tab = open_tab("/?dance=24")
   tab.click("Call D")
-  tab.click("Program")
-  tab.click(css("a[href='?dance=1']"))
+  choose_dance(tab, 1)
   expect tab.count(css("dialog")) == 0 and tab.count(css(".hub")) == 2
   expect standing(tab, :yard) == "Ada . . . . . . . Barnaby Ned"
   tab.back()
@@ -94,7 +93,7 @@ test "winning an encore or the last dance leads to an encore, and only the last 
     each(("/?encore=7", encore(7), 0), ("/?dance=24", program.numbered(24), 3))
   tab = open_tab(path)
   dance_through(tab, (listing?.dance.solution else []).map(ring => ring_name(ring)).join(""))
-  expect tab.count(css(".message .earned")) == 3
+  expect stars_shown(tab) == 3
   tab.click("Encore!")
   expect tab.address().starts_with("/?encore=") and tab.address() != path
   tab.click("Program")
@@ -103,8 +102,7 @@ test "winning an encore or the last dance leads to an encore, and only the last 
 
 test "going Back while pointing at a ring that the other floor lacks still draws that floor" {
   tab = open_tab("/?dance=1")
-  tab.click("Program")
-  tab.click(css("a[href='?dance=24']"))
+  choose_dance(tab, 24)
   tab.hover("Call D")
   tab.back()
   expect tab.count(css(".hub.part-resting")) == 2

@@ -1,7 +1,7 @@
 import test_tabs { css, open_tab, wait }
 import ./speaker { Silence, Speaker }
-import ./test_helpers/onlooker { standing }
-import ./test_helpers/player { dance_through, press_keys }
+import ./test_helpers/onlooker { previewed, standing, stars_shown, tune }
+import ./test_helpers/player { choose_dance, dance_through, press_keys }
 
 with test_tabs, Speaker = Silence {}
 
@@ -18,7 +18,7 @@ test "following the hints wins, for one star" {
   }
 
   expect tab.is_visible("That took 3 calls, with a little help.")
-  expect tab.count(css(".message .earned")) == 1 and tab.is_disabled("Hint")
+  expect stars_shown(tab) == 1 and tab.is_disabled("Hint")
 }
 
 test "a hint at a dead end counts down the calls to undo, and then names the next" {
@@ -40,10 +40,10 @@ test "starting over doesn't hide that there was help, but the next dance starts 
   dance_through(tab, "B")
   tab.click("Start over")
   dance_through(tab, "AA")
-  expect tab.count(css(".message .earned")) == 1
+  expect stars_shown(tab) == 1
   tab.click("Next dance")
   dance_through(tab, "BB")
-  expect tab.count(css(".message .earned")) == 3
+  expect stars_shown(tab) == 3
 }
 
 test "undoing doesn't hide that there was help" {
@@ -60,10 +60,9 @@ test "undoing doesn't hide that there was help" {
 test "choosing the dance that's already on doesn't hide that there was help" {
   tab = open_tab(each("/", "/?dance=1"))
   tab.click("Hint")
-  tab.click("Program")
-  tab.click(css("a[href='?dance=1']"))
+  choose_dance(tab, 1)
   dance_through(tab, "AA")
-  expect tab.count(css(".message .earned")) == 1
+  expect stars_shown(tab) == 1
 }
 
 test "a hint to make a call goes when an undo moves the dancers" {
@@ -98,7 +97,7 @@ test "watching after a win leads nowhere, and leaves that win one star but its t
     and tab.is_disabled("Hint")
     and tab.is_disabled("Best try")
   press_keys(tab, "rt")
-  expect tab.is_visible("Reunited!") and tab.count(css(".message .earned")) == 1
+  expect tab.is_visible("Reunited!") and stars_shown(tab) == 1
   tab.click("Program")
   expect tab.is_visible("3 of 72 stars")
 }
@@ -109,15 +108,15 @@ test "each call of a showing is previewed before it's made, wherever the pointer
   tab.click("Show me")
   tab.hover("Call A")
   wait(600ms)
-  var made = List<Text>()
+  var made = ""
   for ring in ["D", "C", "B", "A", "D", "B", "C"] {
-    expect tab.texts(css(".tune .called")) == made
-    expect tab.texts(css(".hub.part-called .letter")) == [ring]
-    made.push(ring)
+    expect tune(tab) == made
+    expect previewed(tab) == ring
+    made.add(ring)
     wait(2200ms)
   }
 
-  expect tab.texts(css(".tune .called")) == made
+  expect tune(tab) == made
 }
 
 test "whatever the player does stops the showing" {
@@ -133,8 +132,7 @@ test "whatever the player does stops the showing" {
 test "a showing doesn't carry on into another dance" {
   tab = open_tab("/?dance=24")
   tab.click("Show me")
-  tab.click("Program")
-  tab.click(css("a[href='?dance=1']"))
+  choose_dance(tab, 1)
   wait(8s)
   expect standing(tab, :yard) == "Ada . . . . . . . Barnaby Ned"
 }

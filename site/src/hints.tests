@@ -1,7 +1,7 @@
 // Whether a hint can be read as soon as it's asked for.
 import test_tabs { BoundingBox, BrowserTab, css, open_tab }
 import ./speaker { Silence, Speaker }
-import ./test_helpers/onlooker { marked }
+import ./test_helpers/onlooker { caption, marked }
 import ./test_helpers/player { dance_through, press_keys }
 import ./test_helpers/screens { Screen, is_inside, scroll_card }
 
@@ -11,12 +11,12 @@ test "a hint above the floor stands in for the caption's prompt, until a call en
   tab = open_tab("/?dance=12")
   press_keys(tab, "aaaah")
   expect tab.texts(css(".hint")) == ["Hint: There’s no way home from here in time. Undo 1 call."]
-  expect tab.texts(css(".caption")).join("") == ""
+  expect caption(tab) == ""
   press_keys(tab, "z")
   expect tab.texts(css(".hint")) == ["Hint: Call B. You’re 4 calls from home."]
   press_keys(tab, "b")
   expect tab.count(css(".hint")) == 0
-  expect tab.texts(css(".caption")).join("") == "Press a letter to call its ring."
+  expect caption(tab) == "Press a letter to call its ring."
 }
 
 test "on a small laptop, a hint is in view while the pointer goes on previewing a letter" {
@@ -59,7 +59,7 @@ const sizes: List<(Int, Int)> = [
   (1366, 650),
 ]
 
-fn previewed(tab: BrowserTab) -> List<Text> {
+fn signs_of_preview(tab: BrowserTab) -> List<Text> {
   tab.texts(css(".hub.part-called, .caption .stumbles, .forecast"))
 }
 
@@ -72,10 +72,10 @@ fn floor_on_page(tab: BrowserTab) -> BoundingBox {
 
 // Asks for a hint, which has to come into view and leave the preview and the floor as they were.
 fn check_hint(tab: BrowserTab, screen: Screen, words: Str) {
-  (preview, floor) = (previewed(tab), floor_on_page(tab))
+  (preview, floor) = (signs_of_preview(tab), floor_on_page(tab))
   tab.press("h")
   expect screen.shows(tab, words)
-  expect previewed(tab) == preview and floor_on_page(tab) == floor
+  expect signs_of_preview(tab) == preview and floor_on_page(tab) == floor
 
   // Where there's room for the whole stage, the hint hides nothing that's on it.
   if not is_inside(tab.bounding_box(css(".stage")), screen.box()) { return }
@@ -89,7 +89,7 @@ test "a hint can be read at once in any window, however it's scrolled and whatev
   set_time_limit(120s)
   has_touch = each(false, true)
   previewer = each("nothing", "focus", "press")
-  tab = Screen { width: 1280, height: 800, has_touch }.open("/?dance=24")
+  tab = Screen { has_touch }.open("/?dance=24")
   tab.set_reduced_motion(true)
 
   // This leads to the longer kind of hint, and to the longest caption for both C and D.
@@ -102,7 +102,7 @@ test "a hint can be read at once in any window, however it's scrolled and whatev
       for key in ["z", "a"] { tab.press(key) }
       scroll_card(tab, down)
       if previewer == "press" { tab.press("d") }
-      expect tab.has_text(css(".caption"), "Barnaby!") == (previewer != "nothing")
+      expect caption(tab).contains("Barnaby!") == (previewer != "nothing")
       expect not tab.is_visible("The fiddler whispers")
       screen = Screen { width, height, has_touch }
       check_hint(tab, screen, "There’s no way home from here in time. Undo 5 calls.")

@@ -2,7 +2,7 @@ import test_tabs { BrowserTab, css, open_tab, wait }
 import ./encores { encore }
 import ./program
 import ./speaker { Silence, Speaker }
-import ./test_helpers/onlooker { standing }
+import ./test_helpers/onlooker { standing, tune }
 
 with test_tabs, Speaker = Silence {}
 
@@ -100,11 +100,11 @@ test "a held key does one thing, from a dance's first call to the way on from it
   for made, ring in (listing?.dance.solution else panic("there's no such dance")) {
     tab.focus("Call {ring_name(ring)}")
     hold(tab, key)
-    expect tab.address() == path and tab.count(css(".tune .called")) == made + 1
+    expect tab.address() == path and tune(tab).size == made + 1
   }
 
   // Space presses a button, but not a link.
   expect tab.is_visible("Reunited!")
   hold(tab, if tab.is_visible("Encore!") { key } else { "enter" })
-  expect tab.address() != path and tab.count(css(".tune .called")) == 0
+  expect tab.address() != path and tune(tab) == ""
 }

@@ -1,14 +1,14 @@
 // What a press of a ring does, which depends on how that ring is drawn.
 import test_tabs { BrowserTab, becomes_true, css, open_tab, wait }
 import ./speaker { Silence, Speaker }
-import ./test_helpers/onlooker { arrows, standing, swirl, tune }
-import ./test_helpers/screens { open_touch_screen }
+import ./test_helpers/onlooker {
+  arrows, caption, previewed, standing, stars_shown, swirl, tag, tune,
+}
+import ./test_helpers/player { choose_dance, turn_switch }
+import ./test_helpers/screens { touch_screen }
 import ./venues { ring_name }
 
 with test_tabs, Speaker = Silence {}
-
-fn caption(tab: BrowserTab) -> Text { tab.texts(css(".caption")).join("") }
-fn previewed(tab: BrowserTab) -> Text { tab.texts(css(".hub.part-called .letter")).join(" ") }
 
 test "the first press of a pulled ring previews its own call, and the next makes it" {
   tab = open_tab("/?dance=2")
@@ -48,7 +48,7 @@ test "a ring that the preview leaves out is called at once" {
 
 test "a tap on a pulled ring stops a showing, which still counts as help" {
   set_time_limit(60s)
-  tab = open_touch_screen("/?dance=2")
+  tab = touch_screen.open("/?dance=2")
   tab.tap("Show me")
   wait(500ms)
   tab.tap("Call A")
@@ -58,7 +58,7 @@ test "a tap on a pulled ring stops a showing, which still counts as help" {
 
   for _ in 0..2 { tab.tap("Call B") }
   wait(3s)
-  expect tab.is_visible("Reunited!") and tab.count(css(".message .earned")) == 1
+  expect tab.is_visible("Reunited!") and stars_shown(tab) == 1
 }
 
 test "a click on a pulled ring stops a showing, and the next click calls that ring" {
@@ -92,10 +92,10 @@ test "a press on a pulled ring makes no call, though Show me makes one before it
   set_time_limit(60s)
   holder = each(Holder.all)
   target = each(".hub-A", ".hub-A .pull")
-  tab = open_touch_screen("/?dance=2")
+  tab = touch_screen.open("/?dance=2")
   tab.tap("Show me")
   wait(1100ms)
-  expect tab.texts(css(".hub-A .pull")) == ["pulled"]
+  expect tag(tab, "A") == "pulled"
   put_down(tab, holder, css(target))
   wait(150ms)
   expect tune(tab) == "B"
@@ -111,8 +111,7 @@ test "a press on a pulled ring makes no call, though Show me makes one before it
 // Dance 9 after one call, with the pointer on B, and C previewed because it was pressed.
 fn open_with_pressed_preview() -> BrowserTab {
   tab = open_tab("/?dance=10")
-  tab.click("Program")
-  tab.click(css("a[href='?dance=9']"))
+  choose_dance(tab, 9)
   tab.press("d")
   wait(1s)
   tab.hover("Call B")
@@ -159,19 +158,19 @@ test "a pointer that's resting on a tag doesn't arrive again when a press redraw
 
   // Here Barnaby starts in both rings, so each pulls the other.
   tab = open_tab("/?encore=996")
-  tag = css(".hub-B .pull")
-  box = tab.bounding_box(tag)
-  tab.hover(tag)
+  target = css(".hub-B .pull")
+  box = tab.bounding_box(target)
+  tab.hover(target)
   tab.press("a")
-  tab.point_at(tag, box.width / 2.0 + 1.0, box.height / 2.0)
+  tab.point_at(target, box.width / 2.0 + 1.0, box.height / 2.0)
   expect previewed(tab) == "A"
   tab.press("a")
-  expect tab.texts(css(".tune .called")) == ["A"]
+  expect tune(tab) == "A"
 }
 
 test "a finger that's held on a letter previews it" {
   set_time_limit(60s)
-  tab = open_touch_screen("/?dance=2")
+  tab = touch_screen.open("/?dance=2")
   tab.finger_down("Call B", 50.0, 50.0)
   expect previewed(tab) == "B"
   tab.cancel_touch()
@@ -189,8 +188,8 @@ fn check_press(tab: BrowserTab, ring: Str, means: Means) {
   if means == :click { tab.hover(button) }
   way = arrows(tab, ring)
   expect swirl(tab, ring) == way
-  is_pulled = tab.texts(css(".hub-{ring} .pull")) == ["pulled"]
-  calls = tab.texts(css(".tune .called"))
+  is_pulled = tag(tab, ring) == "pulled"
+  calls = tune(tab)
 
   match means {
     :letter_key => tab.press(ring.lower_ascii())
@@ -202,10 +201,10 @@ fn check_press(tab: BrowserTab, ring: Str, means: Means) {
 
   expect not tab.is_visible("The recorded solution")
   if is_pulled {
-    expect tab.texts(css(".tune .called")) == calls and tab.count(css(".is-turning")) == 0
+    expect tune(tab) == calls and tab.count(css(".is-turning")) == 0
     expect previewed(tab) == ring
   } else {
-    expect tab.texts(css(".tune .called")) == calls + [ring]
+    expect tune(tab) == "{calls}{ring}"
     expect tab.count(css(".ring-{ring}.is-turning.{way}")) == 1
   }
 }
@@ -235,7 +234,7 @@ test "a press does what its ring was showing, whatever came before" (steps: Step
 
 test "a tap does what its ring was showing before the finger came, whatever pulls that ring" {
   set_time_limit(120s)
-  tab = open_touch_screen("/?dance=24")
+  tab = touch_screen.open("/?dance=24")
   tab.set_frame_rate(4)
 
   // C pulls D, and D pulls A.
@@ -249,9 +248,9 @@ test "a tap does what its ring was showing before the finger came, whatever pull
     }
   }
 
-  expect tab.texts(css(".hub-A .pull")) == ["pulled"]
+  expect tag(tab, "A") == "pulled"
   for _ in 0..2 { check_press(tab, "A", :tap) }
-  expect tab.texts(css(".tune .called")) == ["A"]
+  expect tune(tab) == "A"
 }
 
 type Meanwhile = pause | call | start_over | hint | focus_away | show_me | change_dance
@@ -259,9 +258,9 @@ type Meanwhile = pause | call | start_over | hint | focus_away | show_me | chang
 test "a press that begins on a pulled ring only previews it, whatever happens before it ends" {
   set_time_limit(120s)
   holder = each(Holder.all)
-  tab = open_touch_screen("/?dance=24&tune=brisk")
+  tab = touch_screen.open("/?dance=24&tune=brisk")
   tab.set_frame_rate(4)
-  for label in ["Program", "Brisk tunes", "Close"] { tab.click(label) }
+  turn_switch(tab)
 
   // The mouse comes first, or its own preview would be the latest. C pulls D, and D pulls A.
   if holder == :mouse { tab.hover("Call A") }
@@ -274,7 +273,7 @@ test "a press that begins on a pulled ring only previews it, whatever happens be
     }
   }
 
-  expect tab.texts(css(".hub-A .pull")) == ["pulled"]
+  expect tag(tab, "A") == "pulled"
   put_down(tab, holder, "Call A")
   match each(Meanwhile.all) {
     :pause => wait(1300ms)
@@ -301,7 +300,7 @@ test "a ring that comes to be marked pulled while it's held is only previewed" {
   tab = open_tab("/?dance=2")
   put_down(tab, :mouse, "Call A")
   tab.focus("Call B")
-  expect tab.texts(css(".hub-A .pull")) == ["pulled"]
+  expect tag(tab, "A") == "pulled"
   let_go(tab, :mouse)
   expect tune(tab) == "" and tab.is_visible("4 calls left") and caption(tab) == "A steps clockwise."
   tab.click("Call A")
@@ -311,7 +310,7 @@ test "a ring that comes to be marked pulled while it's held is only previewed" {
 test "a press that slides off makes no call, and has no bearing on the next" {
   set_time_limit(60s)
   holder = each(Holder.all)
-  tab = open_touch_screen("/?dance=2")
+  tab = touch_screen.open("/?dance=2")
   tab.hover("Call A")
   if each("resting", "pulled") == "pulled" { tab.focus("Call B") }
   put_down(tab, holder, "Call A")

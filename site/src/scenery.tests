@@ -1,6 +1,6 @@
 import test_tabs { css, open_tab }
 import ./speaker { Silence, Speaker }
-import ./test_helpers/onlooker { row }
+import ./test_helpers/onlooker { from_here }
 import ./test_helpers/player { dance_through }
 
 with test_tabs, Speaker = Silence {}
@@ -12,5 +12,5 @@ test "petals fall on a win, and go when it's undone" {
   expect tab.is_visible(css(".stage .petals i"))
   tab.press("z")
   expect tab.count(css(".petals")) == 0 and tab.is_visible("3 calls left")
-  expect row(tab) == "A won in 2, B untried"
+  expect from_here(tab) == "A won in 2, B untried"
 }

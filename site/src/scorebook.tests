@@ -1,5 +1,6 @@
 import test_tabs { BrowserTab, css, open_blank_tab, open_tab }
 import ./speaker { Silence, Speaker }
+import ./test_helpers/onlooker { stars_shown }
 import ./test_helpers/player { dance_through }
 import ./venues { ring_name }
 
@@ -148,7 +149,7 @@ test "a win that can't be saved is still a win, and a notice says so" {
   tab = open_tab("/?dance=1")
   tab.set_storage_full(true)
   dance_through(tab, "AA")
-  expect tab.is_visible("Reunited!") and tab.count(css(".message .earned")) == 3
+  expect tab.is_visible("Reunited!") and stars_shown(tab) == 3
   expect tab.is_visible("Next dance")
   expect tab.is_visible("Your changes couldn't be saved on this device.")
   tab.click("Dismiss")

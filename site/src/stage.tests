@@ -1,6 +1,7 @@
 import test_tabs { css, open_tab, wait }
 import ./speaker { Silence, Speaker }
-import ./test_helpers/player { dance_through }
+import ./test_helpers/onlooker { previewed, tag }
+import ./test_helpers/player { choose_dance, dance_through }
 
 with test_tabs, Speaker = Silence {}
 
@@ -42,10 +43,7 @@ test "the preview is of the letter that was last pointed at or focused, of those
   set_time_limit(120s)
   tab = open_tab("/?dance=5")
   tab.set_frame_rate(4)
-  for number in [9, 10] {
-    tab.click("Program")
-    tab.click(css("a[href='?dance={number}']"))
-  }
+  for number in [9, 10] { choose_dance(tab, number) }
 
   // The history now has the barn, and then two dances in the kitchen.
   var pointer = Hold {}, focus = Hold {}, steps_from_barn = 2
@@ -72,13 +70,13 @@ test "the preview is of the letter that was last pointed at or focused, of those
         if focus.letter == :d { focus = Hold {} }
       }
       :call_and_undo => {
-        if tab.texts(css(".hub-A .pull")) == ["pulled"] { tab.press("a") }
+        if tag(tab, "A") == "pulled" { tab.press("a") }
         for key in ["a", "z"] { tab.press(key) }
         wait(3s)
       }
     }
 
     latest = [pointer, focus].filter(hold => hold.letter is not none).max_by(hold => hold.since)
-    expect tab.texts(css(".hub.part-called .letter")).join(" ") == (latest?.letter?.text else "")
+    expect previewed(tab) == (latest?.letter?.text else "")
   }
 }

@@ -1,16 +1,17 @@
 // The notebook as the player meets it.
-import test_tabs { css, open_blank_tab, open_tab, wait }
+import test_tabs { css, open_tab, wait }
 import ./speaker { Silence, Speaker }
-import ./test_helpers/onlooker { row, standing, tune }
-import ./test_helpers/player { press_keys }
+import ./test_helpers/onlooker { caption, from_here, standing, stars_shown, tag, tune }
+import ./test_helpers/player { choose_dance, press_keys }
+import ./test_helpers/screens { touch_screen }
 
 with test_tabs, Speaker = Silence {}
 
 test "a call is a dead end once every way on from it has been danced" {
   tab = open_tab("/?dance=1")
-  expect tab.is_visible("From here") and row(tab) == "A untried, B untried"
+  expect tab.is_visible("From here") and from_here(tab) == "A untried, B untried"
   press_keys(tab, "bbbb")
-  expect not tab.is_visible("From here") and row(tab) == ""
+  expect not tab.is_visible("From here") and from_here(tab) == ""
   for (keys, expected) in [
     ("z", "A untried, B dead end"),
     ("az", "A dead end, B dead end"),
@@ -18,7 +19,7 @@ test "a call is a dead end once every way on from it has been danced" {
     ("z", "A untried, B best 0"),
   ] {
     press_keys(tab, keys)
-    expect row(tab) == expected
+    expect from_here(tab) == expected
   }
 }
 
@@ -26,30 +27,25 @@ test "previews write nothing, and Hint and Show me keep what's written" {
   tab = open_tab("/?dance=2")
   tab.hover("Call B")
   press_keys(tab, "a")
-  expect row(tab) == "A untried, B untried"
+  expect from_here(tab) == "A untried, B untried"
   press_keys(tab, "aazh")
   tab.click("Show me")
   wait(10s)
   press_keys(tab, "r")
-  expect row(tab) == "A best 0, B untried"
+  expect from_here(tab) == "A best 0, B untried"
 }
 
 test "leaving a dance or an encore empties its notebook, and choosing it again doesn't" {
   tab = open_tab(each("/?dance=1", "/?encore=6"))
   press_keys(tab, "az")
-  expect row(tab).starts_with("A best ")
-  for _ in 0..2 {
-    tab.click("Program")
-    tab.click(css("a[href='?dance=2']"))
-  }
-
-  expect row(tab) == "A untried, B untried"
+  expect from_here(tab).starts_with("A best ")
+  for _ in 0..2 { choose_dance(tab, 2) }
+  expect from_here(tab) == "A untried, B untried"
   press_keys(tab, "az")
-  tab.click("Program")
-  tab.click(css("a[href='?dance=2']"))
-  expect row(tab) == "A best 0, B untried"
+  choose_dance(tab, 2)
+  expect from_here(tab) == "A best 0, B untried"
   tab.back()
-  expect row(tab) == "A untried, B untried"
+  expect from_here(tab) == "A untried, B untried"
 }
 
 test "Redo only previews a ring that's drawn as pulled, and then calls it" {
@@ -58,7 +54,7 @@ test "Redo only previews a ring that's drawn as pulled, and then calls it" {
   tab.hover("Call B")
   press_keys(tab, "y")
   expect standing(tab, :yard) == ". Ned . . Ada . . Barnaby . ." and tab.is_visible("4 calls left")
-  expect tab.texts(css(".caption")) == ["A steps clockwise."]
+  expect caption(tab) == "A steps clockwise."
   expect tab.texts(css(".announcement")) == ["A steps clockwise. Then 0 of 1 side by side."]
   press_keys(tab, "y")
   expect standing(tab, :yard) == ". . Ned . . Ada . Barnaby . ." and tab.is_visible("3 calls left")
@@ -67,9 +63,7 @@ test "Redo only previews a ring that's drawn as pulled, and then calls it" {
 
 test "a click or a tap on Redo goes by the preview of the letter that has the focus" {
   set_time_limit(60s)
-  tab = open_blank_tab()
-  tab.add_touch_screen()
-  tab.visit("/?dance=2")
+  tab = touch_screen.open("/?dance=2")
   press_keys(tab, "az")
   tab.focus("Call B")
   is_tap = each(false, true)
@@ -84,7 +78,7 @@ test "a click on Redo goes by what's drawn as it's let go" {
   tab = open_tab("/?dance=2")
   press_keys(tab, "az")
   tab.focus("Call B")
-  expect tab.texts(css(".hub-A .pull")) == ["pulled"]
+  expect tag(tab, "A") == "pulled"
   tab.hover("Redo")
   tab.pointer_down()
   tab.focus("Program")
@@ -107,22 +101,22 @@ test "Show me writes nothing, but a call after some of its calls writes the whol
   wait(10s)
   expect tune(tab) == "ABB"
   press_keys(tab, "r")
-  expect row(tab) == "A untried, B untried"
+  expect from_here(tab) == "A untried, B untried"
     and tab.is_disabled("Redo")
     and tab.is_disabled("Best try")
 
   tab.click("Show me")
   wait(1500ms)
   press_keys(tab, "br")
-  expect row(tab) == "A best 1, B untried"
+  expect from_here(tab) == "A best 1, B untried"
   press_keys(tab, "yyb")
-  expect tab.is_visible("Reunited!") and tab.count(css(".message .earned")) == 1
+  expect tab.is_visible("Reunited!") and stars_shown(tab) == 1
 }
 
 test "Best try goes to the shortest of the best lines, and counts as dancing it again" {
   tab = open_tab("/?dance=24")
   press_keys(tab, "adcrdcarbcr")
-  expect row(tab) == "A best 2, B best 1, C untried, D best 2"
+  expect from_here(tab) == "A best 2, B best 1, C untried, D best 2"
   tab.press("t")
   expect tune(tab) == "DC" and tab.texts(css("h3 b")) == ["7 calls left", "2 of 6"]
   expect tab.is_disabled("Best try") and tab.count(css(".is-turning")) == 0
@@ -141,29 +135,29 @@ test "of two lines that are as good, Best try goes to the first, and a reload fo
   expect tune(tab) == "CB" and tab.texts(css("h3 b")) == ["5 calls left", "1 of 3"]
   expect tab.texts(css(".couples .together")) == ["Robin & Ivy together"]
   tab.reload()
-  expect row(tab) == "A untried, B untried, C untried"
+  expect from_here(tab) == "A untried, B untried, C untried"
   expect tab.is_disabled("Redo") and tab.is_disabled("Best try")
 }
 
 test "Best try shows a win with the stars that it would earn now" {
   tab = open_tab("/?dance=1")
   press_keys(tab, "abbb")
-  expect tab.count(css(".message .earned")) == 2
+  expect stars_shown(tab) == 2
   press_keys(tab, "r")
-  expect row(tab) == "A won in 4, B untried"
+  expect from_here(tab) == "A won in 4, B untried"
   tab.click("Best try")
-  expect tab.is_visible("Reunited!") and tab.count(css(".message .earned")) == 2
+  expect tab.is_visible("Reunited!") and stars_shown(tab) == 2
 
   press_keys(tab, "rh")
   expect tab.is_visible("The fiddler whispers")
   tab.click("Best try")
-  expect not tab.is_visible("The fiddler whispers") and tab.count(css(".message .earned")) == 1
+  expect not tab.is_visible("The fiddler whispers") and stars_shown(tab) == 1
   tab.click("Program")
   expect tab.is_visible("2 of 72 stars")
   tab.click("Close")
 
   press_keys(tab, "raar")
-  expect row(tab) == "A won in 2, B untried"
+  expect from_here(tab) == "A won in 2, B untried"
 }
 
 test "Best try ends a showing, a step or a press's preview" {

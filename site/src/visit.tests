@@ -3,7 +3,7 @@
 import test_tabs { BrowserTab, css, open_tab, wait }
 import ./program { Listing, listings }
 import ./speaker { Silence, Speaker }
-import ./test_helpers/onlooker { standing }
+import ./test_helpers/onlooker { from_here, standing, stars_shown, tune }
 import ./test_models/jottings { Jotting, Jottings }
 
 with test_tabs, Speaker = Silence {}
@@ -177,7 +177,7 @@ fn Model.play(edit self, tab: BrowserTab, step: Step) {
 
 // What has to be right at once, even while the dancers are moving.
 fn Model.check_card(self, tab: BrowserTab) {
-  expect tab.texts(css(".tune .called")) == @calls.map(ring => letters[ring])
+  expect tune(tab) == @calls.map(ring => letters[ring]).join("")
   expect tab.count(css(".tune li")) == @bars()
   expect tab.is_visible("{(@bars() - @calls.size).with_noun("call", "calls")} left")
   expect tab.has_text(css(".tune h3"), "The brisk tune") == @is_brisk
@@ -202,8 +202,8 @@ fn Model.check_card(self, tab: BrowserTab) {
 
 fn Model.check_notebook(self, tab: BrowserTab) {
   row_size = if @wins(@calls) or @calls.size == @bars() { 0 } else { @rings().size }
-  expect tab.texts(css(".from-here li"))
-    == List.filled_by(row_size, ring => "{letters[ring]} {@notebook.entry(@calls + [ring])}")
+  expected = List.filled_by(row_size, ring => "{letters[ring]} {@notebook.entry(@calls + [ring])}")
+  expect from_here(tab) == expected.join(", ")
   expect tab.is_disabled("Redo") == (@notebook.next_ring(@calls) is none)
   expect tab.is_disabled("Best try") == ((@notebook.best_line() else @calls) == @calls)
 }
@@ -229,7 +229,7 @@ fn Model.check_picture(self, tab: BrowserTab) {
   names = @names_after(@calls).map(name => if name.starts_with("Villager") { "." } else { name })
   expect standing(tab, @listing.venue) == names.join(" ")
   expect tab.is_visible("Every couple is side by side!") == (@wins(@calls) and not @is_watching)
-  expect tab.count(css(".message .earned")) == @stars()
+  expect stars_shown(tab) == @stars()
   tab.click("Program")
   expect tab.is_visible("{@best} of 72 stars")
   tab.click("Close")

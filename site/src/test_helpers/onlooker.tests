@@ -1,13 +1,25 @@
-// Helpers that read the picture back, as someone who's looking at it would.
+// Helpers that read the page back, as someone who's looking at it would.
 import math { tau }
 import test_tabs { BrowserTab, css }
 import ../geometry { Point }
 import ../guests { Couple }
 import ../venues { Venue }
 
-pub fn row(tab: BrowserTab) -> Text { tab.texts(css(".from-here li")).join(", ") }
-
+// The calls that have been made, such as "ABB".
 pub fn tune(tab: BrowserTab) -> Text { tab.texts(css(".tune .called")).join("") }
+
+pub fn from_here(tab: BrowserTab) -> Text { tab.texts(css(".from-here li")).join(", ") }
+
+pub fn caption(tab: BrowserTab) -> Text { tab.texts(css(".caption")).join("") }
+
+// The stars that the card gives for a win.
+pub fn stars_shown(tab: BrowserTab) -> Int { tab.count(css(".message .earned")) }
+
+// The letter of the ring whose call is previewed, or "" if there's none.
+pub fn previewed(tab: BrowserTab) -> Text { tab.texts(css(".hub.part-called .letter")).join(" ") }
+
+// What's written under a ring's letter, such as "pulled".
+pub fn tag(tab: BrowserTab, ring: Str) -> Text { tab.texts(css(".hub-{ring} .pull")).join(" ") }
 
 // The numbers in an attribute such as "translate(3 4) rotate(90)".
 pub fn numbers_in(text: Str) -> List<F64> {

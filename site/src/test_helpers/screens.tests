@@ -1,19 +1,9 @@
 // Helpers that open the page on a screen of some size, and say what can be seen there.
-import test_tabs { BoundingBox, BrowserTab, css, open_blank_tab, open_tab }
+import test_tabs { BoundingBox, BrowserTab, css, open_blank_tab }
 
-pub fn open_touch_screen(path: Str) -> BrowserTab {
-  tab = open_blank_tab()
-  tab.add_touch_screen()
-  tab.visit(path)
-  tab
-}
+pub data Screen { width: Int = 1280, height: Int = 800, has_touch: Bool = false }
 
-// Runs the test twice, since text and buttons are larger on a touch screen than with a mouse.
-pub fn open_either_way(path: Str) -> BrowserTab {
-  if each("mouse", "touch") == "touch" { open_touch_screen(path) } else { open_tab(path) }
-}
-
-pub data Screen { width: Int, height: Int, has_touch: Bool = false }
+pub const touch_screen = Screen { has_touch: true }
 
 pub fn Screen.open(self, path: Str) -> BrowserTab {
   tab = open_blank_tab()
@@ -21,6 +11,11 @@ pub fn Screen.open(self, path: Str) -> BrowserTab {
   tab.resize(@width, @height)
   tab.visit(path)
   tab
+}
+
+// Runs the test twice, since text and buttons are larger on a touch screen than with a mouse.
+pub fn open_either_way(path: Str) -> BrowserTab {
+  Screen { has_touch: each(false, true) }.open(path)
 }
 
 pub fn Screen.box(self) -> BoundingBox {
