@@ -77,6 +77,21 @@ fn check_call(tab: BrowserTab, venue: Venue, ring: Size) {
   expect forecast == tab.texts(css(".couples h3 b")).map(count => "Then {count} side by side.")
 }
 
+test "the arrows show each call before it's made" {
+  tab = open_tab("/")
+  expect arrows(tab, "A") == "clockwise" and arrows(tab, "B") == "anticlockwise"
+  expect tag(tab, "B") == "pulls A" and tab.count(css(".pull")) == 1
+
+  tab.hover("Call B")
+  expect arrows(tab, "A") == "anticlockwise" and arrows(tab, "B") == "anticlockwise"
+  expect tab.is_visible("Barnaby! B steps anticlockwise, then pulls A anticlockwise.")
+
+  tab.hover("Call A")
+  expect arrows(tab, "A") == "clockwise" and tab.is_visible("A steps clockwise.")
+  tab.hover(css("h1"))
+  expect tab.is_visible("Press a letter to call its ring.")
+}
+
 test "every dance is won by its recorded solution, and each call does what its arrows showed" {
   set_time_limit(120s)
   listing = listings[each(0..24)]

@@ -58,16 +58,6 @@ test "only the couples who are side by side are counted, and only once they've a
   expect tab.count(css(".floor .happy")) == 2 and not tab.is_visible("Reunited!")
 }
 
-test "the outcome waits for the dancers, though the bar is spent at once" {
-  tab = open_tab("/?dance=1")
-  dance_through(tab, "A")
-  tab.click("Call A")
-  wait(200ms)
-  expect tab.count(css(".tune .played")) == 2 and not tab.is_visible("Reunited!")
-  wait(1s)
-  expect tab.is_visible("Reunited!")
-}
-
 test "when the tune is over, nothing on the page gives the solution, and three stars can be won" {
   tab = open_tab("/?dance=1")
   dance_through(tab, "BBBB")

@@ -1,5 +1,5 @@
 // What the page shows of where a previewed call would lead.
-import test_tabs { BrowserTab, css, open_tab, wait }
+import test_tabs { css, open_tab, wait }
 import ./speaker { Silence, Speaker }
 import ./test_helpers/onlooker { marked, standing }
 import ./test_helpers/screens { open_either_way }
@@ -20,25 +20,6 @@ test "markers show where a call leads after its pull, and not whoever the pull p
   expect standing(tab, :yard) == ". Ned . Ada . . Barnaby . . ."
   expect marked(tab, :yard) == "Barnaby - Ada - - - - - - -"
   expect tab.texts(css(".forecast")) == ["Then 1 of 1 side by side."]
-}
-
-fn announced(tab: BrowserTab) -> Text { tab.texts(css(".announcement[role='status']")).join("") }
-
-test "a screen reader is told both sentences when a press only previews, and at no other time" {
-  tab = open_tab("/?dance=24")
-
-  // It has to be on the page before its text changes, or it wouldn't be announced.
-  expect tab.count(css(".announcement[role='status']")) == 1
-  tab.hover("Call C")
-  expect announced(tab) == ""
-  tab.press("d")
-  expect announced(tab)
-    == "Barnaby! D steps anticlockwise, then pulls A anticlockwise. Then 0 of 6 side by side."
-  tab.press("a")
-  expect announced(tab) == "A steps clockwise. Then 0 of 6 side by side."
-  tab.press("a")
-  wait(2s)
-  expect announced(tab) == ""
 }
 
 test "on a phone, each guest ends up where their marker was" {

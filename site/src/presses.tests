@@ -10,6 +10,24 @@ import ./venues { ring_name }
 
 with test_tabs, Speaker = Silence {}
 
+test "a ring's button works from the keyboard, and shows its call while it has the focus" {
+  tab = open_tab("/")
+  tab.focus("Call A")
+  expect tab.is_visible("A steps clockwise.")
+  tab.press(each("enter", "space"))
+  wait(1s)
+  expect standing(tab, :yard) == ". Ada . . . . . . Barnaby Ned"
+}
+
+test "a tap makes its call, and leaves no preview behind" {
+  set_time_limit(60s)
+  tab = touch_screen.open("/")
+  tab.tap("Call A")
+  wait(1s)
+  expect standing(tab, :yard) == ". Ada . . . . . . Barnaby Ned"
+  expect tab.is_visible("Press a letter to call its ring.")
+}
+
 test "the first press of a pulled ring previews its own call, and the next makes it" {
   tab = open_tab("/?dance=2")
   tab.hover("Call B")
