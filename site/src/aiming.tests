@@ -22,6 +22,15 @@ test "the letter with the focus is previewed again once the pointer has passed b
   expect tab.is_visible("Barnaby! B steps anticlockwise, then pulls C anticlockwise.")
 }
 
+test "going Back while pointing at a ring that the other floor lacks still draws that floor" {
+  tab = open_tab("/?dance=1")
+  choose_dance(tab, 24)
+  tab.hover("Call D")
+  tab.back()
+  expect tab.count(css(".hub.part-resting")) == 2
+  expect tab.is_visible("Press a letter to call its ring.")
+}
+
 test "the letter that's still pointed at is previewed in the next dance" {
   tab = open_tab("/?dance=1")
   dance_through(tab, "AA")

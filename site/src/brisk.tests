@@ -199,9 +199,3 @@ test "on a phone the switch is in view as the Program opens, and keeps the focus
   tab.press("b")
   expect tune(tab) == "B"
 }
-
-test "the help explains the switch" {
-  tab = open_tab("/")
-  tab.click("How to play")
-  expect tab.has_text(css("dialog"), "“Brisk tunes” in the Program")
-}

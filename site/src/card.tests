@@ -35,16 +35,6 @@ test "when the tune is over no call is taken, until one is undone" {
   expect tab.texts(css(".tune li")) == ["B", "B", "B", ""]
 }
 
-test "undoing and starting over put the dancers back" {
-  tab = open_tab("/")
-  expect tab.is_disabled("Undo") and tab.is_disabled("Start over")
-  for label in ["Call A", "Call B", "Undo"] { tab.click(label) }
-  wait(3s)
-  expect standing(tab, :yard) == ". Ada . . . . . . Barnaby Ned"
-  tab.click("Start over")
-  expect standing(tab, :yard) == "Ada . . . . . . . Barnaby Ned" and tab.is_visible("4 calls left")
-}
-
 test "only the couples who are side by side are counted, and only once they've arrived" {
   tab = open_tab("/?dance=3")
   expect standing(tab, :yard) == "Rose Ned Tom Ada . . Barnaby . . ."

@@ -1,11 +1,59 @@
-// Whether a hint can be read as soon as it's asked for.
+// What a hint says, and whether it can be read as soon as it's asked for.
 import test_tabs { BoundingBox, BrowserTab, css, open_tab }
 import ./speaker { Silence, Speaker }
-import ./test_helpers/onlooker { caption, marked }
+import ./test_helpers/onlooker { caption, marked, stars_shown }
 import ./test_helpers/player { dance_through, press_keys }
 import ./test_helpers/screens { Screen, is_inside, scroll_card }
 
 with test_tabs, Speaker = Silence {}
+
+test "following the hints wins, for one star" {
+  tab = open_tab("/?dance=5")
+  for (ring, distance) in [("B", "3 calls"), ("A", "2 calls"), ("C", "1 call")] {
+    tab.click("Hint")
+    expect tab.is_visible("Call {ring}. You’re {distance} from home.")
+    tab.hover(css("h1"))
+    expect tab.is_visible("Hint: Call {ring}. You’re {distance} from home.")
+    expect tab.texts(css(".is-advised .letter")) == [ring]
+    dance_through(tab, ring)
+    expect tab.count(css(".is-advised")) == 0
+  }
+
+  expect tab.is_visible("That took 3 calls, with a little help.")
+  expect stars_shown(tab) == 1 and tab.is_disabled("Hint")
+}
+
+test "a hint at a dead end counts down the calls to undo, and then names the next" {
+  tab = open_tab("/?dance=1")
+  dance_through(tab, "BBBB")
+  tab.click("Hint")
+  for count in ["4 calls", "3 calls", "2 calls", "1 call"] {
+    expect tab.is_visible("There’s no way home from here in time. Undo {count}.")
+    expect tab.count(css(".is-advised")) == 0
+    tab.click("Undo")
+  }
+
+  expect tab.is_visible("Call A. You’re 2 calls from home.")
+}
+
+test "a hint to make a call goes when an undo moves the dancers" {
+  tab = open_tab("/?dance=5")
+  dance_through(tab, "B")
+  tab.click("Hint")
+  expect tab.is_visible("The fiddler whispers") and tab.texts(css(".is-advised .letter")) == ["A"]
+  tab.click("Undo")
+  expect not tab.is_visible("The fiddler whispers") and tab.count(css(".is-advised")) == 0
+}
+
+// This is the longest search that the page ever makes, so it's the test to profile.
+test "a hint on the largest floor looks back through a whole tune of wrong calls" {
+  set_time_limit(120s)
+  tab = open_tab("/?dance=24")
+  dance_through(tab, "BBBBBBBBB")
+  expect tab.is_visible("The tune is over")
+  tab.click("Hint")
+  expect tab.is_visible("There’s no way home from here in time. Undo 9 calls.")
+}
 
 test "a hint above the floor stands in for the caption's prompt, until a call ends it" {
   tab = open_tab("/?dance=12")

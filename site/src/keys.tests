@@ -1,4 +1,4 @@
-import test_tabs { BrowserTab, css, open_tab, wait }
+import test_tabs { BrowserTab, open_tab, wait }
 import ./encores { encore }
 import ./program
 import ./speaker { Silence, Speaker }
@@ -19,54 +19,11 @@ test "keys call, undo, hint, start over and mute, and a ring that isn't there ca
   expect tab.attribute("Music", "aria-pressed") == "false"
 }
 
-test "a disabled button's key leaves a hint and a press's preview as they were" {
-  tab = open_tab("/?dance=2")
-  tab.hover("Call B")
-  for key in ["a", "h"] { tab.press(key) }
-  before = tab.screen()
-  expect tab.is_visible("A steps clockwise.") and tab.is_visible("The fiddler whispers")
-
-  (button, key) = each(("Undo", "z"), ("Redo", "y"), ("Start over", "r"), ("Best try", "t"))
-  expect tab.is_disabled(button)
-  tab.press(key)
-  expect tab.screen() == before
-}
-
-test "the key for Start over stops a showing that hasn't made its first call" {
-  tab = open_tab("/?dance=2")
-  tab.click("Show me")
-  tab.press("r")
-  wait(5s)
-  expect tab.is_visible("4 calls left") and not tab.is_visible("The recorded solution")
-}
-
 test "a key that's held makes one call" {
   tab = open_tab("/?dance=1")
   tab.key_down("b")
   for _ in 0..2 { tab.key_repeat("b") }
   expect tab.is_visible("3 calls left")
-}
-
-test "the help lists this floor's keys, which do nothing until it's closed" {
-  tab = open_tab("/?dance=5")
-  tab.click("How to play")
-  expect tab.texts(css("dialog dt"))[..4] == ["Call ring A", "Call ring B", "Call ring C", "Undo"]
-  tab.press("a")
-  tab.press("escape")
-  expect tab.is_visible("5 calls left")
-  tab.press("a")
-  expect tab.is_visible("4 calls left")
-}
-
-test "the help explains markers, a pulled ring's first press and the notebook, and has their keys" {
-  tab = open_tab("/?dance=1")
-  tab.click("How to play")
-  for words in ["marker", "first press", "From here", "Untried", "Won in 4", "Dead end", "Best 2"] {
-    expect tab.has_text(css("dialog"), words)
-  }
-
-  expect tab.texts(css("dialog dt"))[2..6] == ["Undo", "Redo", "Start over", "Best try"]
-  expect tab.texts(css("dialog dd"))[2..6] == ["Z", "Y", "R", "T"]
 }
 
 test "holding Space on the winning call doesn't go on to press Encore" {

@@ -58,7 +58,7 @@ test "the notebook agrees with a plain model, whatever is danced" (tries: Tries)
   for game in danced { trial.check_along(game.calls) }
 }
 
-test "it agrees all through dancing every line, which is what makes dead ends" {
+test "the notebook agrees with a plain model as every line is danced, which makes dead ends" {
   set_time_limit(120s)
   var trial = Trial(listings[each(1, 3, 4, 5, 9) - 1].dance)
   (rings, bars) = (trial.model.ring_count, trial.model.bars)

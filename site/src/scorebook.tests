@@ -1,6 +1,7 @@
-import test_tabs { BrowserTab, css, open_blank_tab, open_tab }
+import test_tabs { BrowserTab, css, open_blank_tab, open_tab, wait }
+import ./encores { encore }
 import ./speaker { Silence, Speaker }
-import ./test_helpers/onlooker { stars_shown }
+import ./test_helpers/onlooker { standing, stars_shown }
 import ./test_helpers/player { dance_through }
 import ./venues { ring_name }
 
@@ -34,6 +35,59 @@ fn stars_in_program(tab: BrowserTab) -> List<Int> {
   expect tab.is_visible("{stars.sum()} of 72 stars")
   tab.click("Close")
   stars
+}
+
+test "a win in the fewest calls earns three stars, which last, and leads to the next dance" {
+  tab = open_tab("/")
+  dance_through(tab, "AA")
+  expect tab.is_visible("That took 2 calls, and it can’t be done in fewer.")
+  expect stars_shown(tab) == 3 and tab.is_focused("Next dance")
+  tab.click("Next dance")
+  expect tab.is_visible("No. 2 · The Inn Yard") and tab.is_visible("4 calls left")
+  expect standing(tab, :yard) == ". Ned . . Ada . . Barnaby . ."
+
+  tab.visit("/")
+  expect tab.is_visible("Enter Barnaby")
+  stars = stars_in_program(tab)
+  expect stars[..2] == [3, 0] and stars.sum() == 3
+}
+
+test "a longer win earns two stars, and doesn't replace a better one" {
+  tab = open_tab("/?dance=9")
+  dance_through(tab, "BCD")
+  expect tab.is_visible("That took 3 calls. It can be done in 2.")
+  expect stars_shown(tab) == 2
+  for calls in ["AB", "BCD"] {
+    tab.click("Start over")
+    dance_through(tab, calls)
+  }
+
+  stars = stars_in_program(tab)
+  expect stars[8] == 3 and stars.sum() == 3
+}
+
+test "two tabs both keep their stars" {
+  (one, other) = (open_tab("/?dance=1"), open_tab("/?dance=2"))
+  for _ in 0..2 {
+    one.click("Call A")
+    other.click("Call B")
+  }
+
+  wait(2s)
+  one.click("Program")
+  expect one.is_visible("6 of 72 stars")
+}
+
+test "winning an encore or the last dance leads to an encore, and only the last dance's stars count" {
+  (path, listing, earned) =
+    each(("/?encore=7", encore(7), 0), ("/?dance=24", program.numbered(24), 3))
+  tab = open_tab(path)
+  dance_through(tab, (listing?.dance.solution else []).map(ring => ring_name(ring)).join(""))
+  expect stars_shown(tab) == 3
+  tab.click("Encore!")
+  expect tab.address().starts_with("/?encore=") and tab.address() != path
+  tab.click("Program")
+  expect tab.is_visible("{earned} of 72 stars")
 }
 
 test "stars that were saved earlier are shown by their own dances" {
@@ -128,11 +182,19 @@ test "an entry that's repeated, or nested very deep, costs no stars either" {
   expect stars_in_program(tab).sum() == 5
 }
 
-test "text that isn't a set of entries gives no stars, and is kept aside" {
-  unreadable = each("stars", `{"best":{"first_steps":3`, `{"best":[3]}`, `{"best":3}`, "[3]")
+test "a save with no sound entry gives no stars, is kept aside, and doesn't stop the dancing" {
+  unreadable = each(
+    "stars",
+    `{"best":{"first_steps":3`,
+    `{"best":[3]}`,
+    `{"best":3}`,
+    "[3]",
+    `{"best":{"first_steps":9}}`,
+  )
   tab = open_with_text(unreadable)
   expect tab.address() == "/?dance=1" and stars_in_program(tab).sum() == 0
   for _ in 0..2 { tab.press("a") }
+  expect stars_in_program(tab).sum() == 3
   tab.reload()
   expect stars_in_program(tab).sum() == 3 and kept_aside(tab) == unreadable
 }

@@ -258,12 +258,12 @@ test "the page agrees with a plain model, whatever the player does" (
   play_through(number, steps)
 }
 
-test "it does to a brisk tune" (number: SmallDance, steps: Steps) {
+test "the page agrees with a plain model to a brisk tune too" (number: SmallDance, steps: Steps) {
   set_time_limit(120s)
   play_through(number, steps, is_brisk: true)
 }
 
-test "it does for each thing that can come between some help and a win" {
+test "the page agrees with a plain model, whatever comes between some help and a win" {
   set_time_limit(120s)
   help = each(Step.hint, :show_me)
   between = each(
