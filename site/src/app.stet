@@ -1,7 +1,7 @@
 import icons { Icon }
 import widgets/tooltips
 import ./advice
-import ./arrivals
+import ./arrivals  // Its tasks start with the page.
 import ./arrows
 import ./band
 import ./card
@@ -11,13 +11,14 @@ import ./dance { Dance }
 import ./encores
 import ./evening
 import ./help { Help }
+import ./hints { Hint }
 import ./keys
 import ./presses
 import ./scenery { Scenery }
 import ./scorebook
 import ./solver
 import ./speaker { Speaker, WebAudio }
-import ./stage { Caption, Forecast, Hint, Stage }
+import ./stage { Announcement, Caption, Forecast, Stage }
 import ./stave { Stave }
 import ./visit { Visit }
 
@@ -55,7 +56,7 @@ view Page() {
     <Masthead/>
     <main>
       <Hint/>
-      <Scenery><Stage/><Caption/><Forecast/></Scenery>
+      <Scenery><Stage/><Caption/><Forecast/><Announcement/></Scenery>
       <div id="card" class="dance-card">
         <card.Heading/>
         <Stave/>

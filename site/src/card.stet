@@ -24,13 +24,13 @@ pub view FromHere() {
     if evening.is_dancing {
       <h3>"From here"</h3>
       <ul>
-        for ring, entry in evening.entries key ring {
+        for ring, verdict in evening.verdicts key ring {
           <li
-            class.won={entry is :won_in(_)}
-            class.dead={entry is :dead_end}
-            class.untried={entry is :untried}
+            class.won={verdict is :won_in(_)}
+            class.dead={verdict is :dead_end}
+            class.untried={verdict is :untried}
           >
-            <b>{ring_name(ring)}</b>" {words.describe_entry(entry)}"
+            <b>{ring_name(ring)}</b>" {words.describe_verdict(verdict)}"
           </li>
         }
       </ul>

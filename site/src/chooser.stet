@@ -23,7 +23,7 @@ pub view Chooser(on.close) {
         <div>
           <h3><Sketch venue={venue}/>{venue.title}</h3>
           for listing in listings if listing.venue == venue key listing.number() {
-            <Entry listing={listing} on.choose={on.close()}/>
+            <DanceLink listing={listing} on.choose={on.close()}/>
           }
         </div>
       }
@@ -61,7 +61,7 @@ view BriskSwitch() {
   </div>
 }
 
-view Entry(listing: Listing, on.choose) {
+view DanceLink(listing: Listing, on.choose) {
   is_current = listing.billing == evening.listing.billing
 
   <a

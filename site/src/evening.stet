@@ -19,8 +19,10 @@ pub live plan = @listing.venue.plan()
 pub live is_dancing = @game.outcome() == :dancing
 
 // What the notebook says of each ring's call.
-pub live entries =
-  List.filled_by(@game.dance.floor.rings.size, ring => @visit.notebook.entry(@game.calls + [ring]))
+pub live verdicts = List.filled_by(
+  @game.dance.floor.rings.size,
+  ring => @visit.notebook.verdict(@game.calls + [ring]),
+)
 
 pub live ring_to_redo = @visit.notebook.next_ring(@game.calls)
 pub live stars = @visit.stars()

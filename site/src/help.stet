@@ -58,14 +58,14 @@ pub view Help(on.close) {
         "For a harder game, turn on “Brisk tunes” in the Program: the fiddler drops a third of the calls, but always leaves enough to win. Switching starts the dance afresh, and stars are earned as usual."
       </li>
     </ul>
-    <Previews/>
-    <Notes/>
+    <PreviewHelp/>
+    <NotebookHelp/>
     <h3>"Keys"</h3>
     <shortcuts.Sheet commands={keys.commands}/>
   </dialog.Dialog>
 }
 
-view Previews() {
+view PreviewHelp() {
   <h3>"Where they land"</h3>
   <ul class="rules">
     <li>
@@ -81,7 +81,7 @@ view Previews() {
   </ul>
 }
 
-view Notes() {
+view NotebookHelp() {
   <h3>"Your notebook"</h3>
   <p>
     "A line is a list of calls from the start. The notebook keeps every line that you dance, until you leave the dance or reload. Previews and Show me write nothing. “From here” says what it knows of each ring’s call."

@@ -82,7 +82,7 @@ test "the floor, “From here” and all six buttons are in view together, and s
   parts = tab.bounding_boxes(css(".floor, .from-here, .controls button"))
   expect parts.size == 8 and parts.all(part => is_inside(part, window))
   expect tab.bounding_boxes(css(".from-here li")).size >= 2
-  expect tab.bounding_boxes(css(".from-here li")).all(entry => is_inside(entry, window))
+  expect tab.bounding_boxes(css(".from-here li")).all(verdict => is_inside(verdict, window))
 
   for _ in 0..10 { tab.press("b") }
   expect tab.is_visible("The tune is over")

@@ -240,9 +240,9 @@ fn mark_dead_ends(
 }
 
 // What's known of the lines that begin in some way.
-pub type Entry = untried | won_in(calls: Size) | dead_end | best(together: Size)
+pub type Verdict = untried | won_in(calls: Size) | dead_end | best(together: Size)
 
-pub fn Notebook.entry(self, beginning: List<Size>) -> Entry {
+pub fn Notebook.verdict(self, beginning: List<Size>) -> Verdict {
   claim (result == :untried) == not @has(beginning)
 
   // A number is that of a line which has been danced, and no other does better.

@@ -40,8 +40,8 @@ fn Trial.check_along(self, line: [Size]) {
       == @model.next_ring(line[..made].map(call => Int(call)))
     for ring in 0..@notebook.dance.floor.rings.size {
       beginning = line[..made] + [ring]
-      expect words.describe_entry(@notebook.entry(beginning))
-        == @model.entry(beginning.map(call => Int(call)))
+      expect words.describe_verdict(@notebook.verdict(beginning))
+        == @model.verdict(beginning.map(call => Int(call)))
     }
   }
 }
@@ -71,7 +71,7 @@ test "the notebook agrees with a plain model as every line is danced, which make
   }
 
   solution = trial.notebook.dance.solution
-  expect trial.notebook.entry([solution[0]]) == :won_in(solution.size)
+  expect trial.notebook.verdict([solution[0]]) == :won_in(solution.size)
   expect trial.notebook.dead_ends.size > 0
 }
 
@@ -91,5 +91,5 @@ test "thousands of lines on the largest floor come to one dead end" {
   var notebook = Notebook(dance), game = Game.after(dance, [1, 1, 1])
   dance_every_way(edit notebook, edit game)
   expect notebook.best_from.size > 5000
-  expect notebook.entry([1, 1, 1]) == :dead_end and notebook.entry([1, 1]) is :best(_)
+  expect notebook.verdict([1, 1, 1]) == :dead_end and notebook.verdict([1, 1]) is :best(_)
 }

@@ -52,9 +52,9 @@ pub fn Progress.award(edit self, id: Str, stars: Stars) {
 }
 
 // One dance's entry in the saved text. It has no `stars` if it's damaged.
-data Entry { id: Text, stars: Stars? }
+data SavedEntry { id: Text, stars: Stars? }
 
-fn from_entries(entries: [Entry]) -> Progress {
+fn from_entries(entries: [SavedEntry]) -> Progress {
   // A damaged entry costs no other dance its stars.
   claim every entry in entries { result.stars(entry.id) >= (entry.stars else 0) }
 
@@ -77,7 +77,7 @@ pub fn salvage(text: Str) -> Progress? {
   options = json.Options { allow_duplicates: true, keep_deeper_raw: true }
   saved = json.parse_with(text, options) catch _ { return none }
   members = try saved.at("best").as_object()
-  from_entries(members.map(member => Entry { id: member.name, stars: stars_in(member.value) }))
+  from_entries(members.map(member => SavedEntry { id: member.name, stars: stars_in(member.value) }))
 }
 
 // A whole number may be written as 2.0, but not in quotes.

@@ -37,13 +37,6 @@ pub view Stage() {
   </svg>
 }
 
-// The card's message may be off the screen, so this repeats a hint where it can always be read.
-pub view Hint() {
-  advice = evening.advice else return
-
-  <p class="hint"><span>"Hint: {words.describe_advice(advice)}"</span></p>
-}
-
 // On a phone the card's message may be off the screen, so this repeats how the dance is going.
 pub view Caption() {
   <p class="caption">
@@ -61,8 +54,10 @@ pub view Forecast() {
       <span>{words.describe_forecast(evening.game, ruling.called.ring)}</span>
     }
   </p>
+}
 
-  // A press that moves nobody would otherwise be met with silence.
+// For a screen reader, a press that moves nobody would otherwise be met with silence.
+pub view Announcement() {
   <p class="sr-only announcement" role="status">
     if aiming.pressed_ring is some(ring) and evening.game.can_call(ring) {
       "{words.describe_ruling(evening.game.ruling(ring))} {words.describe_forecast(evening.game, ring)}"

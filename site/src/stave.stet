@@ -14,7 +14,7 @@ pub view Stave() {
     <ol>
       for at, bar in band.melody key at {
         <li class.played={at < game.calls.size}>
-          <Notes bar={bar}/>
+          <DrawnBar bar={bar}/>
           if game.calls.get(at) is some(ring) { <span class="called">{ring_name(ring)}</span> }
         </li>
       }
@@ -26,7 +26,7 @@ pub view Stave() {
 // The stave's lines are two steps of the scale apart, and the second from the bottom is G.
 fn height_of(note: Int) -> Int { 34 - 3 * note }
 
-view Notes(bar: Bar) {
+view DrawnBar(bar: Bar) {
   beam = height_of(bar.notes.max() else 0) - 12
 
   <svg viewBox="0 0 60 48" preserveAspectRatio="none" aria-hidden="true">

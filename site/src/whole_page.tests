@@ -201,8 +201,9 @@ fn Model.check_card(self, tab: BrowserTab) {
 }
 
 fn Model.check_notebook(self, tab: BrowserTab) {
-  row_size = if @wins(@calls) or @calls.size == @bars() { 0 } else { @rings().size }
-  expected = List.filled_by(row_size, ring => "{letters[ring]} {@notebook.entry(@calls + [ring])}")
+  ring_count = if @wins(@calls) or @calls.size == @bars() { 0 } else { @rings().size }
+  expected =
+    List.filled_by(ring_count, ring => "{letters[ring]} {@notebook.verdict(@calls + [ring])}")
   expect from_here(tab) == expected.join(", ")
   expect tab.is_disabled("Redo") == (@notebook.next_ring(@calls) is none)
   expect tab.is_disabled("Best try") == ((@notebook.best_line() else @calls) == @calls)

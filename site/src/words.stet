@@ -3,7 +3,7 @@ import ./advice { Advice }
 import ./calls { Ruling }
 import ./forecast { couples_after }
 import ./game { Game, Outcome }
-import ./notebook { Entry }
+import ./notebook { Verdict }
 import ./program { Listing }
 import ./signs { is_pulled }
 import ./venues { ring_name }
@@ -53,8 +53,8 @@ pub fn describe_forecast(game: Game, ring: Size) -> Text {
   "Then {couples_after(game, ring)} of {game.dance.couples().size} side by side."
 }
 
-pub fn describe_entry(entry: Entry) -> Text {
-  match entry {
+pub fn describe_verdict(verdict: Verdict) -> Text {
+  match verdict {
     :untried => "untried"
     :won_in(calls) => "won in {calls}"
     :dead_end => "dead end"

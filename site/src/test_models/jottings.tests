@@ -18,7 +18,7 @@ pub fn Jottings.dance(edit self, beginnings: [Jotting]) {
   }
 }
 
-pub fn Jottings.entry(self, beginning: [Int]) -> Text {
+pub fn Jottings.verdict(self, beginning: [Int]) -> Text {
   lines = @lines.filter(line => line.calls.starts_with(beginning))
   most = lines.map(line => line.together).max() else return "untried"
   if lines.filter(line => line.is_win).map(line => line.calls.size).min() is some(fewest) {
