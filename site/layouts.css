@@ -1,4 +1,4 @@
-/* Where the page's parts go. It has three layouts, and no other sheet asks for the window's size.
+/* Where the page's parts go. It has three layouts, and every query on the window's size is here.
 
      Layout     Width          Height         The card
      wide       861 and over   480 and over   is beside the stage
