@@ -61,20 +61,23 @@ view Arrowhead(circle: Circle, angle: F64, way: Way) {
 pub view CallButton(ring: Size) {
   if ring >= evening.plan.circles.size { return }
 
+  part = part_in(aiming.preview, ring)
+  own_call = if evening.is_dancing { some(evening.game.ruling(ring)) } else { none }
+
   <Pressable
     ring={ring}
-    class="hub hub-{ring_name(ring)} {way_shown(ring).name} part-{part_in(aiming.preview, ring).name}"
+    class="hub hub-{ring_name(ring)} {way_shown(ring).name} part-{part.name}"
     class.is-advised={evening.advice?.next_call() == ring}
     transform="translate({evening.plan.hub(ring).svg()}) scale({evening.plan.venue.hub_scale})"
     aria-label="Call {ring_name(ring)}"
-    aria-description={if evening.is_dancing { words.describe_ruling(evening.game.ruling(ring)) }}
+    aria-description={if own_call is some(ruling) { words.describe_ruling(ruling) }}
     aria-disabled={not evening.is_dancing}
   >
     <circle class="reach" r="60"/>
     <circle class="disc" r="29"/>
     <text class="letter" y="12">{ring_name(ring)}</text>
     if evening.is_dancing { <Swirl way={way_shown(ring)}/> }
-    <Tag label={words.tag(evening.game, aiming.preview, ring)}/>
+    <Tag label={words.tag(part, own_call)}/>
   </Pressable>
 }
 

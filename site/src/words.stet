@@ -5,7 +5,7 @@ import ./forecast { couples_after }
 import ./game { Game, Outcome }
 import ./notebook { Verdict }
 import ./program { Listing }
-import ./signs { is_pulled }
+import ./signs { Part }
 import ./venues { ring_name }
 
 pub table prompt(outcome: Outcome) -> Str {
@@ -29,10 +29,9 @@ fn describe_own_call(ruling: Ruling) -> Text {
 }
 
 // What's written under a ring's letter, which may be nothing.
-pub fn tag(game: Game, preview: Ruling?, ring: Size) -> Text {
-  if is_pulled(preview, ring) { return "pulled" }
-  if not game.can_call(ring) { return "" }
-  pulled = game.ruling(ring).pulled else return ""
+pub fn tag(part: Part, own_call: Ruling?) -> Text {
+  if part == :pulled { return "pulled" }
+  pulled = own_call?.pulled else return ""
   "pulls {ring_name(pulled.ring)}"
 }
 
